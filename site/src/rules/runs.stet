@@ -11,6 +11,10 @@ pub spec fn stretches(line: [Bool]) -> [Int] { stretches_before(line, 0) }
 
 // The same, for a line that's followed directly by `open` more sown plots.
 pub spec fn stretches_before(line: [Bool], open: Int) -> [Int] {
+  // A search relies on these two to give up early.
+  claim if open > 0 { result.size > 0 and result[result.size - 1] >= open }
+  claim if open >= 0 { result.sum() + result.size - 1 <= line.size + open }
+
   closed: [Int] = if open > 0 { [open] } else { [] }
   is_sown = line.last() else return closed
   rest = line[..line.size - 1]

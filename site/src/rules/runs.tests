@@ -1,4 +1,4 @@
-fn line(picture: Str) -> List<Bool> { picture.bytes.map(plot => plot == '#') }
+import ./helpers { line }
 
 expect run_lengths(line("")) == []
 expect run_lengths(line("...")) == []

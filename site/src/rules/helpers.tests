@@ -1,0 +1,12 @@
+// Tests write a furrow as a picture, in which # is sown, x is bare and a dot is blank or unsown.
+import ./placements { Mark }
+
+pub fn line(picture: Str) -> List<Bool> { picture.bytes.map(plot => plot == '#') }
+
+pub fn marks(picture: Str) -> List<Mark> { picture.bytes.map(read_mark) }
+
+table read_mark(plot: u8) -> Mark {
+  '#'  => :sown
+  'x'  => :bare
+  else => :blank
+}
