@@ -1,5 +1,7 @@
 // Tests write a furrow as a picture, in which # is sown, x is bare and a dot is blank or unsown.
+import ./land { read_map }
 import ./placements { Mark }
+import ./puzzle { Puzzle }
 
 pub fn line(picture: Str) -> List<Bool> { picture.bytes.map(plot => plot == '#') }
 
@@ -9,4 +11,9 @@ table read_mark(plot: u8) -> Mark {
   '#'  => :sown
   'x'  => :bare
   else => :blank
+}
+
+pub fn puzzle_from(map: Str, reach: Int) -> Puzzle? {
+  (land, sowing) = read_map(map)
+  Puzzle.of(land, sowing, reach, 1)
 }

@@ -1,0 +1,69 @@
+// Furrows as they lie in a field, and what can be deduced from their lists. A sowing or a list of
+// marks has an entry for each plot of the land.
+import ./placements { Mark, agreed_marks, fits, is_placement }
+import ./plowing { Team }
+import ./runs { obeys }
+
+// The plots run from end A to end B, and the list runs from whichever end the oxen set out from.
+pub data Furrow { team: Team, plots: List<Int>, list: List<Int> }
+
+// Picks out this furrow's part of a sowing or of the marks.
+pub fn Furrow.straighten<T: Copy>(self, field: [T]) -> List<T> { @plots.map(plot => field[plot]) }
+
+pub spec fn sown_along(furrow: Furrow, sowing: [Bool]) -> [Bool] {
+  furrow.plots.map(plot => sowing[plot])
+}
+
+pub spec fn solves(sowing: [Bool], furrows: [Furrow]) -> Bool {
+  every furrow in furrows { obeys(sown_along(furrow, sowing), furrow.list) }
+}
+
+pub fn Furrow.lies_within(self, size: Int) -> Bool { @plots.all(plot => 0 <= plot < size) }
+
+// Whether every placement of the furrow's list, from either end, gives this plot this mark.
+pub spec fn forces(furrow: Furrow, marks: [Mark], plot: Int, mark: Mark) -> Bool {
+  known = furrow.plots.map(other => marks[other])
+  any at in 0..furrow.plots.size {
+    furrow.plots[at] == plot and every line: List<Bool> {
+      if is_placement(line, furrow.list, known) { mark.allows(line[at]) }
+    }
+  }
+}
+
+// The marks, with each blank that this furrow's list decides filled in.
+pub fn Furrow.deduce(self, marks: [Mark]) -> List<Mark> {
+  require @lies_within(marks.size)
+  claim result.size == marks.size
+  claim every plot in 0..marks.size {
+    result[plot] == marks[plot]
+      or (marks[plot] == :blank and forces(self, marks, plot, result[plot]))
+  }
+
+  claim every sowing: List<Bool> {
+    if fits(sowing, marks) and obeys(sown_along(self, sowing), @list) { fits(sowing, result) }
+  }
+
+  var deduced: List<Mark> = marks
+  agreed = agreed_marks(@list, @straighten(marks)) else return deduced
+  for at, plot in @plots {
+    if deduced[plot] == :blank { deduced[plot] = agreed[at] }
+  }
+
+  deduced
+}
+
+// All that follows from the lists alone, when they're taken one furrow at a time.
+pub fn deduce_all(furrows: [Furrow], size: Size) -> List<Mark> {
+  require furrows.all(furrow => furrow.lies_within(size))
+  claim result.size == size
+  claim every sowing: List<Bool> {
+    if sowing.size == size and solves(sowing, furrows) { fits(sowing, result) }
+  }
+
+  var marks = List.filled(size, Mark.blank)
+  loop {
+    before = copy marks
+    for furrow in furrows { marks = furrow.deduce(marks) }
+    if marks == before { return marks }
+  }
+}

@@ -1,0 +1,15 @@
+import ./helpers { marks }
+
+// This furrow goes along the top of a field three plots wide, and back along the bottom.
+fn hairpin(list: [Int]) -> Furrow { Furrow { team: :east_west, plots: [0, 1, 2, 5, 4, 3], list } }
+
+expect hairpin([4]).straighten(marks("#..x..")) == marks("#....x")
+
+test "a run continues around the turn" {
+  expect hairpin([4]).deduce(marks("......")) == marks("..#..#")
+  expect hairpin([4]).deduce(marks("#.....")) == marks("###xx#")
+}
+
+test "nothing is deduced from marks that no placement fits" {
+  expect hairpin([4]).deduce(marks("..x...")) == marks("..x...")
+}
