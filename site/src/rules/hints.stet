@@ -1,0 +1,61 @@
+import ./furrows { forces }
+import ./placements { Mark, fits }
+import ./puzzle { Puzzle }
+
+// Each case names a furrow by its position in the puzzle.
+pub type Hint = wrong_mark(furrow: Int) | forced(furrow: Int, marks: List<Mark>)
+
+// A hint fills in the selected furrow's certain plots, or else those of the furrow that has most.
+// It isn't told which end the oxen set out from, or which end the player thinks they did.
+pub fn hint(puzzle: Puzzle, marks: [Mark], selected: Int) -> Hint? {
+  require marks.size == puzzle.sowing.size
+
+  // A hint only fills in blanks, and only where all placements from both ends agree.
+  claim if result is some(:forced(index, hinted)) {
+    hinted.size == marks.size and every plot in 0..marks.size {
+      hinted[plot] == marks[plot]
+        or (marks[plot] == :blank and forces(puzzle.furrows[index], marks, plot, hinted[plot]))
+    }
+  }
+
+  // It never leads the player astray, even one who has already made a mistake.
+  claim if result is some(:forced(_, hinted)) { fits(puzzle.sowing, hinted) }
+
+  // It never blames a furrow whose marks are all right.
+  claim if result is some(:wrong_mark(index)) {
+    any plot in puzzle.furrows[index].plots { not marks[plot].allows(puzzle.sowing[plot]) }
+  }
+
+  if wrong_plots(puzzle, marks).first() is some(plot) {
+    return :wrong_mark(try puzzle.furrows.find_where(furrow => furrow.plots.has(plot)))
+  }
+
+  var best: Hint? = none, most_found = 0
+  for index, furrow in puzzle.furrows {
+    deduced = furrow.deduce(marks)
+    found = blanks(marks) - blanks(deduced)
+    if found > 0 and index == selected { return :forced(index, deduced) }
+    if found > most_found {
+      best = :forced(index, deduced)
+      most_found = found
+    }
+  }
+
+  best
+}
+
+fn blanks(marks: [Mark]) -> Int { marks.count(mark => mark == :blank) }
+
+pub fn wrong_plots(puzzle: Puzzle, marks: [Mark]) -> List<Int> {
+  require marks.size == puzzle.sowing.size
+  claim every plot: Int {
+    result.has(plot) == (0 <= plot < marks.size and not marks[plot].allows(puzzle.sowing[plot]))
+  }
+
+  var wrong = List<Int>()
+  for plot, mark in marks {
+    if not mark.allows(puzzle.sowing[plot]) { wrong.push(plot) }
+  }
+
+  wrong
+}
