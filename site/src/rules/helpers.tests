@@ -1,4 +1,5 @@
 // Tests write a furrow as a picture, in which # is sown, x is bare and a dot is blank or unsown.
+import ./hints { hint }
 import ./land { read_map }
 import ./placements { Mark }
 import ./puzzle { Puzzle }
@@ -16,4 +17,10 @@ table read_mark(plot: u8) -> Mark {
 pub fn puzzle_from(map: Str, reach: Int) -> Puzzle? {
   (land, sowing) = read_map(map)
   Puzzle.of(land, sowing, reach, 1)
+}
+
+pub fn is_solved_by_hints(puzzle: Puzzle) -> Bool {
+  var known = List.filled(puzzle.land.size(), Mark.blank)
+  while hint(puzzle, known, 0) is some(:forced(_, hinted)) { known = hinted }
+  puzzle.is_solved(known)
 }
