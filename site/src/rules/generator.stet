@@ -1,4 +1,5 @@
 // Makes new fields from a seed. Nothing here needs a proof, since Puzzle.of has the last word.
+import json { Json }
 import random { Rng }
 import ./furrows { Furrow, deduce_all }
 import ./land { Land }
@@ -10,6 +11,8 @@ pub table Acreage | title: Str | side: Int | most_effort: Int {
   meadow          | "Meadow"   | 8         | 48
   estate          | "Estate"   | 10        | 96
 }
+
+Acreage is Json
 
 // A sign has room for this many numbers.
 pub const longest_list = 5
