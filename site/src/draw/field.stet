@@ -1,0 +1,17 @@
+// The parts of a field that change as it's played.
+import ../rules/plowing { Team }
+import ../rules/puzzle { Puzzle }
+import ../rules/furrows { Furrow }
+import ./geometry { Point, middle_of }
+import ./pen { Pen }
+import ./plots { draw_ridge }
+
+pub fn route_of(puzzle: Puzzle, furrow: Furrow) -> List<Point> {
+  furrow.plots.map(plot => middle_of(puzzle.land, plot))
+}
+
+pub fn draw_furrows(pen: Pen, puzzle: Puzzle, team: Team) {
+  for furrow in puzzle.furrows {
+    if furrow.team == team { draw_ridge(pen, route_of(puzzle, furrow)) }
+  }
+}

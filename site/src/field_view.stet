@@ -1,0 +1,66 @@
+// The field is two canvases, so that the scenery needn't be drawn again for every move.
+import browser
+import ./draw/field { draw_furrows }
+import ./draw/pen { Pen }
+import ./draw/scenery { draw_scenery }
+import ./draw/signs { number_size, sign_for, whole_scene }
+import ./game
+import ./rules/furrows { Furrow }
+import ./words { spell_list, team_name }
+
+var resizes = 0
+live scene = whole_scene(game.puzzle)
+
+task paint_scenery {
+  restart on game.puzzle, @resizes
+
+  await next_draw()
+  pen = Pen.fitted(document.element("canvas#scenery"), @scene) else return
+  draw_scenery(pen, game.puzzle)
+}
+
+task paint_field {
+  restart on game.puzzle, @resizes
+
+  await next_draw()
+  pen = Pen.fitted(document.element("canvas#field"), @scene) else return
+  draw_furrows(pen, game.puzzle, :east_west)
+}
+
+pub view FieldView() {
+  <div class="pasture">
+    <div
+      class="scene"
+      style.--columns={@scene.width}
+      style.--rows={@scene.height}
+      style.--number={number_size(game.puzzle.land)}
+    >
+      <canvas
+        id="scenery"
+        aria-hidden="true"
+        on.mount={ResizeObserver(_ => @resizes += 1).observe(element)}
+      ></canvas>
+      <canvas id="field" role="img" aria-label="The field"></canvas>
+      for index, furrow in game.puzzle.furrows key index {
+        <SignBoard furrow={furrow}/>
+      }
+    </div>
+  </div>
+}
+
+view SignBoard(furrow: Furrow) {
+  live board = sign_for(game.puzzle.land, furrow).board
+
+  <button
+    class="sign plain {furrow.team.name}"
+    aria-label="{team_name(furrow.team)} furrow: {spell_list(furrow.list)}"
+    style.left="{100.0 * (@board.left - @scene.left) / @scene.width}%"
+    style.top="{100.0 * (@board.top - @scene.top) / @scene.height}%"
+    style.width="{100.0 * @board.width / @scene.width}%"
+    style.height="{100.0 * @board.height / @scene.height}%"
+  >
+    for at, run in furrow.list key at {
+      <span>"{run}"</span>
+    }
+  </button>
+}
