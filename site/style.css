@@ -42,3 +42,6 @@ h1 {
   font-size: 2.1rem;
   line-height: 1;
 }
+
+.panel .segmented { display: flex; }
+.panel .segmented > button { flex: 1; }

@@ -5,6 +5,7 @@ import ./draw/pen { Pen }
 import ./draw/scenery { draw_scenery }
 import ./draw/signs { number_size, sign_for, whole_scene }
 import ./game
+import ./plot_canvas { PlotCanvas }
 import ./rules/furrows { Furrow }
 import ./words { spell_list, team_name }
 
@@ -20,11 +21,11 @@ task paint_scenery {
 }
 
 task paint_field {
-  restart on game.puzzle, @resizes
+  restart on game.puzzle, game.marks, @resizes
 
   await next_draw()
   pen = Pen.fitted(document.element("canvas#field"), @scene) else return
-  draw_furrows(pen, game.puzzle, :east_west)
+  draw_furrows(pen, game.puzzle, :east_west, game.marks)
 }
 
 pub view FieldView() {
@@ -35,12 +36,14 @@ pub view FieldView() {
       style.--rows={@scene.height}
       style.--number={number_size(game.puzzle.land)}
     >
-      <canvas
-        id="scenery"
-        aria-hidden="true"
-        on.mount={ResizeObserver(_ => @resizes += 1).observe(element)}
-      ></canvas>
-      <canvas id="field" role="img" aria-label="The field"></canvas>
+      <canvas id="scenery" aria-hidden="true"></canvas>
+      <PlotCanvas
+        id="field"
+        aria-label="The field"
+        area={@scene}
+        plots={game.puzzle.land.rows()}
+        on.resize={@resizes += 1}
+      />
       for index, furrow in game.puzzle.furrows key index {
         <SignBoard furrow={furrow}/>
       }

@@ -10,6 +10,12 @@ pub fn Point.toward(self, other: Point, share: F64) -> Point {
   @plus((other.x - @x) * share, (other.y - @y) * share)
 }
 
+// Points along the way to `other`, no more than a quarter of a plot apart.
+pub fn Point.steps_to(self, other: Point) -> List<Point> {
+  count = (4.0 * (other.x - @x).hypot(other.y - @y)).ceil().to_int_clamped(1, 1000)
+  List.filled_by(count, step => @toward(other, F64(step + 1) / F64(count)))
+}
+
 pub fn middle_of(land: Land, plot: Int) -> Point {
   Point(F64(land.column(plot)) + 0.5, F64(land.row(plot)) + 0.5)
 }
@@ -32,6 +38,12 @@ pub fn Area.joined(self, other: Area) -> Area {
 
 // How many pixels a plot takes when this area is centered in a canvas, as large as it will go.
 pub fn Area.scale_in(self, width: F64, height: F64) -> F64 { min(width / @width, height / @height) }
+
+// The point that's drawn at a pixel of such a canvas.
+pub fn Area.point_at(self, pixel: Point, width: F64, height: F64) -> Point {
+  scale = @scale_in(width, height)
+  @middle().plus((pixel.x - width / 2.0) / scale, (pixel.y - height / 2.0) / scale)
+}
 
 // A number from 0 to 1 that looks random, but is the same each time that a thing is drawn.
 pub fn noise(at: Point, salt: Int) -> F64 {

@@ -1,16 +1,64 @@
 // How a furrow looks, whether it winds through the field or lies straight in the strip. A route
 // here is the middle of each of the furrow's plots, from end A to end B.
-import ./geometry { Point }
+import ../rules/placements { Mark }
+import ./geometry { Point, noise }
 import ./pen { Pen }
 
-const ridge_width = 0.86
+const ridge_width = 0.84
 
 pub fn draw_ridge(pen: Pen, route: [Point]) {
+  // Each line is narrower than the last, which leaves grooves that bend around the turns.
   pen.line(route, ridge_width, "#6e4b2f")
+  for width in [0.56, 0.22] {
+    pen.line(route, width, "#3f2a1b30")
+    pen.line(route, width - 0.06, "#6e4b2f")
+  }
+
   for at in 1..route.size {
     (from, to) = (route[at - 1], route[at])
     border = from.toward(to, 0.5)
-    (x, y) = ((to.y - from.y) * 0.41, (to.x - from.x) * 0.41)
-    pen.line([border.plus(x, y), border.plus(-x, -y)], 0.025, "#3f2a1b70")
+    (x, y) = ((to.y - from.y) * 0.4, (to.x - from.x) * 0.4)
+    pen.line([border.plus(x, y), border.plus(-x, -y)], 0.03, "#3f2a1bb0")
+  }
+}
+
+// A run is drawn as one band, so that it can be seen to continue around a turn.
+pub fn draw_marks(pen: Pen, route: [Point], marks: [Mark]) {
+  for run in sown_runs(route, marks) {
+    pen.line(run.map(at => at.plus(0.0, 0.035)), 0.64, "#4a2c1280")
+    pen.line(run, 0.64, "#f0c550")
+  }
+
+  for at, mark in marks {
+    match mark {
+      :sown => draw_seeds(pen, route[at])
+      :bare => draw_cross(pen, route[at])
+      :blank => {}
+    }
+  }
+}
+
+pub fn sown_runs(route: [Point], marks: [Mark]) -> List<List<Point>> {
+  var runs = List<List<Point>>()
+  for at, mark in marks {
+    if mark != :sown { continue }
+    if at == 0 or marks[at - 1] != :sown { runs.push([]) }
+    runs[runs.size - 1].push(route[at])
+  }
+
+  runs
+}
+
+fn draw_seeds(pen: Pen, middle: Point) {
+  for seed in 0..3 {
+    angle = 2.1 * (F64(seed) + noise(middle, 0))
+    at = middle.plus(0.14 * angle.cos(), 0.14 * angle.sin())
+    pen.oval(at, 0.07, 0.038, "#a86f1c", angle: angle + noise(middle, seed))
+  }
+}
+
+fn draw_cross(pen: Pen, middle: Point) {
+  for slope in [-0.13, 0.13] {
+    pen.line([middle.plus(-0.13, slope), middle.plus(0.13, -slope)], 0.075, "#e6d5b8")
   }
 }

@@ -35,6 +35,10 @@ pub fn Land.plots(self) -> List<Int> {
   List.filled_by(@size(), plot => Int(plot)).filter(plot => @is_soil[plot])
 }
 
+pub fn Land.rows(self) -> List<List<Int?>> {
+  List.filled_by(@height(), row => List.filled_by(@width, column => @plot_at(column, row)))
+}
+
 // The plots from `start` up to the next hedge.
 pub fn Land.pass_from(self, start: Int, heading: Step) -> List<Int> {
   var pass: List<Int> = [start]

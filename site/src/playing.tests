@@ -1,0 +1,58 @@
+// Steps and questions that the page tests share. Most of them play the Kitchen Plot:
+//
+//     #.#.    The east–west furrows are rows 0 and 1, which turns in the east,
+//     ####    and rows 2 and 3, which turns in the west.
+//     #..#    The north–south furrows are columns 0 and 1, which turns in the south,
+//     ###.    and columns 2 and 3, which turns in the north.
+import test_tabs { BrowserTab, css, wait }
+import ./draw/geometry { Area, Point }
+import ./draw/signs { whole_scene }
+import ./rules/farm { Place }
+
+pub fn pixel_in(tab: BrowserTab, canvas: Str, area: Area, point: Point) -> Point {
+  box = tab.bounding_box(css(canvas))
+  scale = min(box.width / area.width, box.height / area.height)
+  Point(
+    box.width / 2.0 + (point.x - area.middle().x) * scale,
+    box.height / 2.0 + (point.y - area.middle().y) * scale,
+  )
+}
+
+pub fn field_pixel(tab: BrowserTab, column: Int, row: Int) -> Point {
+  scene = whole_scene(Place.farm(0).puzzle())
+  pixel_in(tab, "#field", scene, Point(F64(column) + 0.5, F64(row) + 0.5))
+}
+
+pub fn point_at_plot(tab: BrowserTab, column: Int, row: Int) {
+  pixel = field_pixel(tab, column, row)
+  tab.point_at(css("#field"), pixel.x, pixel.y)
+}
+
+// Presses at the first column and row, moves straight to each of the others, and lets go.
+pub fn drag_over(tab: BrowserTab, plots: [(Int, Int)]) {
+  for at, (column, row) in plots {
+    point_at_plot(tab, column, row)
+    if at == 0 { tab.pointer_down() }
+  }
+
+  tab.pointer_up()
+}
+
+// Reads the marks back from the canvas's pixels, with a space between rows.
+pub fn drawn_field(tab: BrowserTab) -> Text {
+  wait(50ms)
+  rows = List.filled_by(4, row => {
+    List.filled_by(4, column => drawn_mark(tab, "#field", field_pixel(tab, column, row))).join("")
+  })
+
+  rows.join(" ")
+}
+
+fn drawn_mark(tab: BrowserTab, canvas: Str, pixel: Point) -> Text {
+  color = tab.color_at(css(canvas), pixel.x, pixel.y)
+  match "#{color.r.hex(2)}{color.g.hex(2)}{color.b.hex(2)}" {
+    "#f0c550" => "#"
+    "#e6d5b8" => "x"
+    else => "."
+  }
+}

@@ -1,0 +1,59 @@
+// A canvas whose plots can be marked with a mouse, a pen or a finger.
+import browser
+import ./draw/geometry { Area, Point }
+import ./game
+
+data Drag { pointer: Int, last: Point }
+
+// `area` is what the canvas shows. `plots` has a row for each unit down from the origin, and gives
+// the plot that's drawn in each unit of that row.
+pub view PlotCanvas(area: Area, plots: [List<Int?>], on.resize, ...canvas) {
+  var drag: Drag? = none
+
+  fn point_of(event: PointerEvent) -> Point {
+    area.point_at(Point(event.x, event.y), event.width, event.height)
+  }
+
+  fn plot_at(point: Point) -> Int? {
+    row = try plots.get(try point.y.floor().to_int())
+    try row.get(try point.x.floor().to_int())
+  }
+
+  fn press(event: PointerEvent) {
+    if @drag is not none or event.button is not (0 | 2) { return }
+    plot = plot_at(point_of(event)) else return
+    @drag = Drag { pointer: event.id, last: point_of(event) }
+    game.begin_stroke(plot, uses_other_tool: event.button == 2 or event.shift)
+  }
+
+  fn move(event: PointerEvent) {
+    drag_so_far = @drag else return
+    if drag_so_far.pointer != event.id { return }
+
+    // A quick hand crosses several plots between two events.
+    for point in drag_so_far.last.steps_to(point_of(event)) {
+      if plot_at(point) is some(plot) { game.extend_stroke(plot) }
+    }
+
+    @drag = Drag { pointer: event.id, last: point_of(event) }
+  }
+
+  fn release(event: PointerEvent, is_canceled: Bool) {
+    if @drag?.pointer != event.id { return }
+    @drag = none
+    if is_canceled { game.drop_stroke() } else { game.end_stroke() }
+  }
+
+  <canvas
+    class="plots"
+    role="img"
+    on.mount={ResizeObserver(_ => on.resize()).observe(element)}
+    on.pointerdown={press(event)}
+    on.pointermove={move(event)}
+    on.pointerup={release(event, is_canceled: false)}
+    on.pointercancel={release(event, is_canceled: true)}
+    on.lostpointercapture={release(event, is_canceled: true)}
+    on.contextmenu.prevent={}
+    ...
+  ></canvas>
+}

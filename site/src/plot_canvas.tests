@@ -1,0 +1,62 @@
+import test_tabs { css, open_blank_tab, open_tab }
+import ./playing { drag_over, drawn_field, field_pixel, point_at_plot }
+
+with test_tabs
+
+test "a click sows a plot, and a second click rubs it out" {
+  tab = open_tab("/")
+  drag_over(tab, [(2, 1)])
+  expect drawn_field(tab) == ".... ..#. .... ...."
+  drag_over(tab, [(2, 1)])
+  expect drawn_field(tab) == ".... .... .... ...."
+}
+
+test "a quick drag misses no plot, and leaves crosses alone" {
+  tab = open_tab("/")
+  tab.click("Cross off")
+  drag_over(tab, [(1, 0)])
+  tab.click("Sow")
+  drag_over(tab, [(0, 0), (3, 0), (3, 1)])
+  expect drawn_field(tab) == "#x## ...# .... ...."
+}
+
+test "the right button and Shift both use the other tool" {
+  tab = open_tab("/")
+  point_at_plot(tab, 3, 0)
+  tab.right_click(css("#field"))
+  tab.key_down("shift")
+  drag_over(tab, [(0, 3), (1, 3)])
+  expect drawn_field(tab) == "...x .... .... xx.."
+}
+
+test "a drag that's let go outside the field ends there" {
+  tab = open_tab("/")
+  drag_over(tab, [(2, 2), (6, 2)])
+  point_at_plot(tab, 0, 0)
+  expect drawn_field(tab) == ".... .... ..## ...."
+}
+
+test "a touch that's interrupted leaves no marks" {
+  tab = open_blank_tab()
+  tab.add_touch_screen()
+  tab.visit("/")
+  (from, to) = (field_pixel(tab, 0, 0), field_pixel(tab, 2, 0))
+  tab.finger_down(css("#field"), from.x, from.y)
+  tab.finger_move(css("#field"), to.x, to.y)
+  expect drawn_field(tab) == "###. .... .... ...."
+  tab.cancel_touch()
+  expect drawn_field(tab) == ".... .... .... ...."
+  drag_over(tab, [(3, 3)])
+  expect drawn_field(tab) == ".... .... .... ...#"
+}
+
+test "a second finger neither joins a stroke nor ends it" {
+  tab = open_tab("/")
+  (from, to, stray) = (field_pixel(tab, 0, 0), field_pixel(tab, 1, 0), field_pixel(tab, 3, 3))
+  tab.finger_down(css("#field"), from.x, from.y)
+  tab.finger_down(css("#field"), stray.x, stray.y, finger: 2)
+  tab.finger_up(finger: 2)
+  tab.finger_move(css("#field"), to.x, to.y)
+  tab.finger_up()
+  expect drawn_field(tab) == "##.. .... .... ...."
+}
