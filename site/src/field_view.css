@@ -40,3 +40,32 @@
 }
 
 .sign.north_south { flex-direction: column; }
+.sign.crossing, .sign:hover { box-shadow: 0 0 0 0.1em var(--team), 0 0.18em 0 var(--team); }
+
+.sign.matched {
+  color: #55683a;
+  background: #d9e6b4;
+}
+
+.sign[aria-pressed="true"] {
+  color: white;
+  background: var(--team);
+  box-shadow: 0 0 0 0.1em var(--parchment), 0 0.22em 0 #3f2a1b99;
+}
+
+/* A badge on the corner says how the furrow stands, for those who can't tell by the color. */
+.sign.matched::after, .sign.impossible::after {
+  position: absolute;
+  top: -0.5em;
+  left: -0.5em;
+  width: 1.35em;
+  border-radius: 50%;
+  color: white;
+  font-size: 0.6em;
+  line-height: 1.35;
+  letter-spacing: 0;
+  text-align: center;
+}
+
+.sign.matched::after { content: "✓"; background: #3f6b1e; }
+.sign.impossible::after { content: "!"; background: #c41230; box-shadow: 0 0 0 0.15em white; }

@@ -1,16 +1,23 @@
 // The field is two canvases, so that the scenery needn't be drawn again for every move.
 import browser
-import ./draw/field { draw_furrows }
+import ./draw/field { Focus, draw_field }
 import ./draw/pen { Pen }
 import ./draw/scenery { draw_scenery }
 import ./draw/signs { number_size, sign_for, whole_scene }
 import ./game
 import ./plot_canvas { PlotCanvas }
-import ./rules/furrows { Furrow }
+import ./rules/furrows { Furrow, standing }
+import ./selection
 import ./words { spell_list, team_name }
 
 var resizes = 0
 live scene = whole_scene(game.puzzle)
+
+live focus = Focus {
+  selected: selection.furrow,
+  crossing: game.puzzle.furrows[selection.crossing],
+  pointed: selection.pointed,
+}
 
 task paint_scenery {
   restart on game.puzzle, @resizes
@@ -21,11 +28,11 @@ task paint_scenery {
 }
 
 task paint_field {
-  restart on game.puzzle, game.marks, @resizes
+  restart on game.puzzle, game.marks, @focus, @resizes
 
   await next_draw()
   pen = Pen.fitted(document.element("canvas#field"), @scene) else return
-  draw_furrows(pen, game.puzzle, :east_west, game.marks)
+  draw_field(pen, game.puzzle, game.marks, @focus)
 }
 
 pub view FieldView() {
@@ -45,22 +52,27 @@ pub view FieldView() {
         on.resize={@resizes += 1}
       />
       for index, furrow in game.puzzle.furrows key index {
-        <SignBoard furrow={furrow}/>
+        <SignBoard furrow={furrow} index={index}/>
       }
     </div>
   </div>
 }
 
-view SignBoard(furrow: Furrow) {
+view SignBoard(furrow: Furrow, index: Int) {
   live board = sign_for(game.puzzle.land, furrow).board
+  live marks = furrow.straighten(game.marks)
+  live status = standing(furrow.list, @marks)
 
   <button
-    class="sign plain {furrow.team.name}"
-    aria-label="{team_name(furrow.team)} furrow: {spell_list(furrow.list)}"
+    class="sign plain {furrow.team.name} {@status.name}"
+    class.crossing={index == selection.crossing}
+    aria-pressed={index == selection.selected}
+    aria-label="{team_name(furrow.team)} furrow: {spell_list(furrow.list)}, {@status.name}"
     style.left="{100.0 * (@board.left - @scene.left) / @scene.width}%"
     style.top="{100.0 * (@board.top - @scene.top) / @scene.height}%"
     style.width="{100.0 * @board.width / @scene.width}%"
     style.height="{100.0 * @board.height / @scene.height}%"
+    on.click={selection.select(index)}
   >
     for at, run in furrow.list key at {
       <span>"{run}"</span>

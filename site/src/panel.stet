@@ -1,11 +1,15 @@
 import icons { Icon }
 import ./game
+import ./rules/plowing { Team }
+import ./selection
+import ./words { team_name }
 
 pub view Panel() {
   <div class="panel parchment">
     <h1>"Turning at the Hedge"</h1>
     <h2>{game.place.title()}</h2>
     <Tools/>
+    <Teams/>
   </div>
 }
 
@@ -17,5 +21,20 @@ view Tools() {
     <button aria-pressed={game.tool == :bare} on.click={game.choose_tool(:bare)}>
       <Icon name={icons.x}/>"Cross off"
     </button>
+  </div>
+}
+
+view Teams() {
+  <div class="segmented" role="group" aria-label="Ox team">
+    for team in Team.all {
+      <button
+        class="team {team.name}"
+        aria-pressed={selection.team == team}
+        on.click={selection.choose_team(team)}
+      >
+        <Icon name={if team == :east_west { icons.move_horizontal } else { icons.move_vertical }}/>
+        {team_name(team)}
+      </button>
+    }
   </div>
 }

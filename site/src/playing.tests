@@ -56,3 +56,7 @@ fn drawn_mark(tab: BrowserTab, canvas: Str, pixel: Point) -> Text {
     else => "."
   }
 }
+
+pub fn selected_sign(tab: BrowserTab) -> Text {
+  tab.texts(css(".sign[aria-pressed=true]")).join("|")
+}

@@ -2,6 +2,7 @@
 import browser
 import ./draw/geometry { Area, Point }
 import ./game
+import ./selection
 
 data Drag { pointer: Int, last: Point }
 
@@ -23,10 +24,12 @@ pub view PlotCanvas(area: Area, plots: [List<Int?>], on.resize, ...canvas) {
     if @drag is not none or event.button is not (0 | 2) { return }
     plot = plot_at(point_of(event)) else return
     @drag = Drag { pointer: event.id, last: point_of(event) }
+    selection.move_to(plot)
     game.begin_stroke(plot, uses_other_tool: event.button == 2 or event.shift)
   }
 
   fn move(event: PointerEvent) {
+    selection.hover(plot_at(point_of(event)))
     drag_so_far = @drag else return
     if drag_so_far.pointer != event.id { return }
 
@@ -50,6 +53,7 @@ pub view PlotCanvas(area: Area, plots: [List<Int?>], on.resize, ...canvas) {
     on.mount={ResizeObserver(_ => on.resize()).observe(element)}
     on.pointerdown={press(event)}
     on.pointermove={move(event)}
+    on.pointerleave={selection.hover(none)}
     on.pointerup={release(event, is_canceled: false)}
     on.pointercancel={release(event, is_canceled: true)}
     on.lostpointercapture={release(event, is_canceled: true)}

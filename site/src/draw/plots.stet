@@ -1,17 +1,36 @@
 // How a furrow looks, whether it winds through the field or lies straight in the strip. A route
 // here is the middle of each of the furrow's plots, from end A to end B.
 import ../rules/placements { Mark }
+import ../rules/plowing { Team }
+import ../rules/runs { End }
 import ./geometry { Point, noise }
 import ./pen { Pen }
 
 const ridge_width = 0.84
 
-pub fn draw_ridge(pen: Pen, route: [Point]) {
+// These match the signs' colors in style.css.
+pub table team_color(team: Team) -> Str {
+  :east_west   => "#b5432a"
+  :north_south => "#2a6496"
+}
+
+// These are pale enough to show against the soil.
+pub table team_glow(team: Team) -> Str {
+  :east_west   => "#ffb59c"
+  :north_south => "#a5d5ff"
+}
+
+pub fn draw_selected_ridge(pen: Pen, route: [Point], team: Team) {
+  pen.line(route, ridge_width + 0.1, team_glow(team))
+  draw_ridge(pen, route, color: "#8a5f3a")
+}
+
+pub fn draw_ridge(pen: Pen, route: [Point], color: Str = "#6a482d") {
   // Each line is narrower than the last, which leaves grooves that bend around the turns.
-  pen.line(route, ridge_width, "#6e4b2f")
+  pen.line(route, ridge_width, color)
   for width in [0.56, 0.22] {
     pen.line(route, width, "#3f2a1b30")
-    pen.line(route, width - 0.06, "#6e4b2f")
+    pen.line(route, width - 0.06, color)
   }
 
   for at in 1..route.size {
@@ -60,5 +79,20 @@ fn draw_seeds(pen: Pen, middle: Point) {
 fn draw_cross(pen: Pen, middle: Point) {
   for slope in [-0.13, 0.13] {
     pen.line([middle.plus(-0.13, slope), middle.plus(0.13, -slope)], 0.075, "#e6d5b8")
+  }
+}
+
+pub fn draw_end(pen: Pen, at: Point, end: End, team: Team, radius: F64) {
+  pen.disc(at, radius, "#fbf4e2")
+  pen.disc(at, radius * 0.86, team_color(team))
+  pen.label(end.letter, at, radius * 1.15, "#ffffff")
+}
+
+// The cursor is a bracket in each corner of its plot.
+pub fn draw_cursor(pen: Pen, middle: Point, color: Str) {
+  for x in [-0.46, 0.46] {
+    for y in [-0.46, 0.46] {
+      pen.line([middle.plus(x, 0.6 * y), middle.plus(x, y), middle.plus(0.6 * x, y)], 0.05, color)
+    }
   }
 }

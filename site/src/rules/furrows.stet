@@ -1,8 +1,8 @@
 // Furrows as they lie in a field, and what can be deduced from their lists. A sowing or a list of
 // marks has an entry for each plot of the land.
-import ./placements { Mark, agreed_marks, fits, is_placement }
+import ./placements { Mark, agreed_marks, fits, is_placement, sown_plots }
 import ./plowing { Team }
-import ./runs { obeys }
+import ./runs { matches, obeys }
 
 // The plots run from end A to end B, and the list runs from whichever end the oxen set out from.
 pub data Furrow { team: Team, plots: List<Int>, list: List<Int> }
@@ -19,6 +19,14 @@ pub spec fn solves(sowing: [Bool], furrows: [Furrow]) -> Bool {
 }
 
 pub fn Furrow.lies_within(self, size: Int) -> Bool { @plots.all(plot => 0 <= plot < size) }
+
+// How a furrow stands by its own list. One that's matched may still be wrong for the other team.
+pub type Standing = open | matched | impossible
+
+pub fn standing(list: [Int], marks: [Mark]) -> Standing {
+  if matches(sown_plots(marks), list) { return :matched }
+  if agreed_marks(list, marks) is none { :impossible } else { :open }
+}
 
 // Whether every placement of the furrow's list, from either end, gives this plot this mark.
 pub spec fn forces(furrow: Furrow, marks: [Mark], plot: Int, mark: Mark) -> Bool {

@@ -13,3 +13,8 @@ test "a run continues around the turn" {
 test "nothing is deduced from marks that no placement fits" {
   expect hairpin([4]).deduce(marks("..x...")) == marks("..x...")
 }
+
+expect standing([2, 1], marks("#....")) == :open
+expect standing([2, 1], marks("#.x##")) == :matched
+expect standing([2, 1], marks("###..")) == :impossible
+expect standing([2, 1], marks(".x.x.")) == :impossible

@@ -8,6 +8,9 @@ Mark is Json
 
 pub fn Mark.allows(self, is_sown: Bool) -> Bool { self == :blank or (self == :sown) == is_sown }
 
+// A plot that's left blank counts as bare, so nobody has to cross off the whole field.
+pub fn sown_plots(marks: [Mark]) -> List<Bool> { marks.map(mark => mark == :sown) }
+
 pub spec fn fits(line: [Bool], marks: [Mark]) -> Bool {
   line.size == marks.size and every at in 0..marks.size { marks[at].allows(line[at]) }
 }

@@ -2,7 +2,7 @@
 import random
 import ./furrows { Furrow, deduce_all, solves, sown_along }
 import ./land { Land }
-import ./placements { Mark }
+import ./placements { Mark, sown_plots }
 import ./plowing { Team, plow }
 import ./runs { End, matches, obeys, reading, run_lengths }
 
@@ -58,9 +58,6 @@ fn listed(team: Team, plots: [Int], sowing: [Bool], start: End) -> Furrow {
 
   Furrow { team, plots, list: reading(run_lengths(plots.map(plot => sowing[plot])), start) }
 }
-
-// A plot that's left blank counts as bare, so nobody has to cross off the whole field.
-pub fn sown_plots(marks: [Mark]) -> List<Bool> { marks.map(mark => mark == :sown) }
 
 pub fn Puzzle.is_solved(self, marks: [Mark]) -> Bool {
   require marks.size == @sowing.size
