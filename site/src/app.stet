@@ -1,9 +1,11 @@
 import ./field_view { FieldView }
 import ./panel { Panel }
+import ./strip_view { StripView }
 
 view Page() {
   <main class="page light">
     <Panel/>
     <FieldView/>
+    <StripView/>
   </main>
 }

@@ -10,7 +10,7 @@ import ./rules/furrows { Furrow, standing }
 import ./selection
 import ./words { spell_list, team_name }
 
-var resizes = 0
+var pixels_wide = 0.0
 live scene = whole_scene(game.puzzle)
 
 live focus = Focus {
@@ -20,7 +20,7 @@ live focus = Focus {
 }
 
 task paint_scenery {
-  restart on game.puzzle, @resizes
+  restart on game.puzzle, @pixels_wide
 
   await next_draw()
   pen = Pen.fitted(document.element("canvas#scenery"), @scene) else return
@@ -28,7 +28,7 @@ task paint_scenery {
 }
 
 task paint_field {
-  restart on game.puzzle, game.marks, @focus, @resizes
+  restart on game.puzzle, game.marks, @focus, @pixels_wide
 
   await next_draw()
   pen = Pen.fitted(document.element("canvas#field"), @scene) else return
@@ -49,7 +49,7 @@ pub view FieldView() {
         aria-label="The field"
         area={@scene}
         plots={game.puzzle.land.rows()}
-        on.resize={@resizes += 1}
+        on.resize={@pixels_wide = value}
       />
       for index, furrow in game.puzzle.furrows key index {
         <SignBoard furrow={furrow} index={index}/>

@@ -7,6 +7,7 @@
 import test_tabs { BrowserTab, css, wait }
 import ./draw/geometry { Area, Point }
 import ./draw/signs { whole_scene }
+import ./draw/strip { Strip }
 import ./rules/farm { Place }
 
 pub fn pixel_in(tab: BrowserTab, canvas: Str, area: Area, point: Point) -> Point {
@@ -59,4 +60,23 @@ fn drawn_mark(tab: BrowserTab, canvas: Str, pixel: Point) -> Text {
 
 pub fn selected_sign(tab: BrowserTab) -> Text {
   tab.texts(css(".sign[aria-pressed=true]")).join("|")
+}
+
+fn strip_pixel(tab: BrowserTab, at: Int) -> Point {
+  puzzle = Place.farm(0).puzzle()
+  area = Strip(puzzle.land, puzzle.furrows[0], tab.bounding_box(css("#strip")).width).area()
+  pixel_in(tab, "#strip", area, Point(F64(at) + 0.5, 0.5))
+}
+
+pub fn drag_along_strip(tab: BrowserTab, from: Int, to: Int) {
+  (start, end) = (strip_pixel(tab, from), strip_pixel(tab, to))
+  tab.point_at(css("#strip"), start.x, start.y)
+  tab.pointer_down()
+  tab.point_at(css("#strip"), end.x, end.y)
+  tab.pointer_up()
+}
+
+pub fn drawn_strip(tab: BrowserTab) -> Text {
+  wait(50ms)
+  List.filled_by(8, at => drawn_mark(tab, "#strip", strip_pixel(tab, at))).join("")
 }

@@ -7,8 +7,8 @@ import ./selection
 data Drag { pointer: Int, last: Point }
 
 // `area` is what the canvas shows. `plots` has a row for each unit down from the origin, and gives
-// the plot that's drawn in each unit of that row.
-pub view PlotCanvas(area: Area, plots: [List<Int?>], on.resize, ...canvas) {
+// the plot that's drawn in each unit of that row. `on.resize` is sent the width in pixels.
+pub view PlotCanvas(area: Area, plots: [List<Int?>], on.resize: F64, ...canvas) {
   var drag: Drag? = none
 
   fn point_of(event: PointerEvent) -> Point {
@@ -50,7 +50,7 @@ pub view PlotCanvas(area: Area, plots: [List<Int?>], on.resize, ...canvas) {
   <canvas
     class="plots"
     role="img"
-    on.mount={ResizeObserver(_ => on.resize()).observe(element)}
+    on.mount={ResizeObserver(_ => on.resize(F64(element.client_width))).observe(element)}
     on.pointerdown={press(event)}
     on.pointermove={move(event)}
     on.pointerleave={selection.hover(none)}

@@ -1,4 +1,5 @@
 // What the page calls things.
+import ./rules/placements { Mark }
 import ./rules/plowing { Team }
 
 pub table team_name(team: Team) -> Str {
@@ -7,3 +8,10 @@ pub table team_name(team: Team) -> Str {
 }
 
 pub fn spell_list(list: [Int]) -> Text { list.map(run => "{run}").join(" ") }
+
+pub fn spell_marks(marks: [Mark]) -> Text { marks.map(mark => "{mark.name}").join(", ") }
+
+pub fn describe_furrow(plots: Int, turns: Int) -> Text {
+  winding = if turns == 0 { "no turns" } else { turns.with_noun("turn", "turns") }
+  "{plots.with_noun("plot", "plots")}, {winding}"
+}

@@ -55,6 +55,14 @@ pub fn Pen.line(self, points: [Point], width: F64, color: Str) {
   @context.stroke()
 }
 
+// A level bar with rounded corners.
+pub fn Pen.bar(self, from: Point, to: Point, height: F64, color: Str) {
+  @context.fill_style = color
+  @context.begin_path()
+  @context.round_rect(from.x, from.y - height / 2.0, to.x - from.x, height, height / 3.0)
+  @context.fill()
+}
+
 pub fn Pen.dotted_line(self, points: [Point], width: F64, color: Str) {
   @context.set_line_dash([0.03, 0.17])
   @line(points, width, color)

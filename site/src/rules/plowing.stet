@@ -36,6 +36,16 @@ pub fn plow(land: Land, team: Team, reach: Int) -> List<List<Int>> {
   routes
 }
 
+// The positions in a route of the plots that come just after a turn.
+pub fn turns(land: Land, team: Team, route: [Int]) -> List<Int> {
+  var found = List<Int>()
+  for at in 1..route.size {
+    if land.neighbor(route[at - 1], team.over) == route[at] { found.push(at) }
+  }
+
+  found
+}
+
 fn working_order(land: Land, team: Team) -> List<Int> {
   if team == :east_west { land.plots() } else { land.plots().sorted_by(plot => land.column(plot)) }
 }

@@ -21,6 +21,8 @@ test "a hedge across a row splits it between two furrows" {
   expect routes(".~.\n.~.", :east_west, 9) == [[0, 3], [2, 5]]
 }
 
+expect turns(read_map("...\n...").0, :north_south, [0, 3, 4, 1, 2, 5]) == [2, 4]
+
 type Reach = Int where 1 <= it <= 20
 
 fn land_from_bits(bits: u32) -> Land {

@@ -1,0 +1,86 @@
+// The selected furrow, pulled straight. Its plots lie from the origin toward the right.
+import ../rules/furrows { Furrow }
+import ../rules/land { Land }
+import ../rules/placements { Mark }
+import ../rules/plowing { turns }
+import ../rules/runs { End }
+import ./geometry { Area, Point }
+import ./pen { Pen }
+import ./plots { draw_cursor, draw_end, draw_marks, draw_selected_ridge, sown_runs, team_color }
+
+// `lettering` is the height of a number, in plots.
+pub data Strip { furrow: Furrow, turns: List<Int>, lettering: F64 }
+
+const smallest_number_pixels = 11.0
+const end_room = 1.2
+
+pub fn Strip.new(land: Land, furrow: Furrow, pixels_wide: F64) -> Strip {
+  plot_pixels = max(pixels_wide, 1.0) / (F64(furrow.plots.size) + 2.0 * end_room)
+  Strip {
+    furrow,
+    turns: turns(land, furrow.team, furrow.plots),
+    lettering: (smallest_number_pixels / plot_pixels).clamp(0.3, 0.8),
+  }
+}
+
+fn Strip.length(self) -> F64 { F64(@furrow.plots.size) }
+
+pub fn Strip.area(self) -> Area {
+  Area {
+    left: -end_room,
+    top: -1.3 * @lettering,
+    width: @length() + 2.0 * end_room,
+    height: 1.2 + 4.3 * @lettering,
+  }
+}
+
+pub fn Strip.route(self) -> List<Point> {
+  List.filled_by(@furrow.plots.size, at => Point(F64(at) + 0.5, 0.5))
+}
+
+// The marks are the furrow's own, from end A to end B.
+pub fn Strip.draw(self, pen: Pen, marks: [Mark], pointed: Int) {
+  (route, team) = (@route(), @furrow.team)
+  draw_selected_ridge(pen, route, team)
+  draw_marks(pen, route, marks)
+  for turn in @turns { draw_turn(pen, F64(turn)) }
+  if @furrow.plots.find(pointed) is some(at) { draw_cursor(pen, route[at], "#33261a") }
+  for run in sown_runs(route, marks) {
+    middle = run[0].toward(run[run.size - 1], 0.5)
+    pen.label("{run.size}", Point(middle.x, -0.7 * @lettering), @lettering * 1.1, "#33261a")
+  }
+
+  for end in End.all {
+    draw_end(pen, Point(@from_end(end, -end_room / 2.0), 0.5), end, team, 0.2 + 0.45 * @lettering)
+    @draw_ruler(pen, end)
+  }
+}
+
+fn Strip.from_end(self, end: End, distance: F64) -> F64 {
+  if end == :a { distance } else { @length() - distance }
+}
+
+// A sprig of hedge shows where the furrow turns.
+fn draw_turn(pen: Pen, x: F64) {
+  pen.dotted_line([Point(x, 0.08), Point(x, 1.0)], 0.06, "#2f5526")
+  for side in [-0.13, 0.13] { pen.disc(Point(x + side, 1.02), 0.11, "#2f5526") }
+  pen.disc(Point(x, 0.99), 0.14, "#437230")
+  pen.disc(Point(x - 0.03, 0.95), 0.06, "#5f9140")
+}
+
+// A ruler is the list drawn to scale, packed as tightly as it will go against one end.
+fn Strip.draw_ruler(self, pen: Pen, start: End) {
+  y = 1.2 + @lettering * (if start == :a { 0.7 } else { 2.2 })
+  color = team_color(@furrow.team)
+  var distance = 0.0
+  for run in @furrow.list {
+    near = @from_end(start, distance + 0.06)
+    far = @from_end(start, distance + F64(run) - 0.06)
+    pen.bar(Point(near, y), Point(far, y), 1.25 * @lettering, "{color}30")
+    pen.label("{run}", Point((near + far) / 2.0, y), @lettering, color)
+    distance += F64(run + 1)
+  }
+
+  arrow = if start == :a { "→" } else { "←" }
+  pen.label(arrow, Point(@from_end(start, -end_room / 2.0), y), 1.2 * @lettering, color)
+}

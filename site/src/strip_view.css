@@ -1,0 +1,23 @@
+.strip {
+  grid-area: strip;
+  display: grid;
+  gap: 0.4rem;
+  padding-block: 0.75rem;
+}
+
+header {
+  display: flex;
+  align-items: center;
+  justify-content: center;
+}
+
+hgroup { text-align: center; }
+hgroup * { margin: 0; }
+hgroup p { font-size: 0.85rem; }
+h3 { color: var(--team); }
+
+/* The height is fixed, so that the field above doesn't jump when another furrow is selected. */
+.strip-canvas {
+  position: relative;
+  height: clamp(5rem, 15dvh, 8.5rem);
+}

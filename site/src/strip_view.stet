@@ -1,0 +1,39 @@
+import browser
+import ./draw/pen { Pen }
+import ./draw/strip { Strip }
+import ./game
+import ./plot_canvas { PlotCanvas }
+import ./selection
+import ./words { describe_furrow, spell_marks, team_name }
+
+var pixels_wide = 0.0
+live straightened = Strip(game.puzzle.land, selection.furrow, @pixels_wide)
+live marks = selection.furrow.straighten(game.marks)
+
+pub view StripView() {
+  task paint {
+    restart on @straightened, @marks, selection.pointed, @pixels_wide
+
+    await next_draw()
+    pen = Pen.fitted(document.element("canvas#strip"), @straightened.area()) else return
+    @straightened.draw(pen, @marks, selection.pointed)
+  }
+
+  <section class="strip parchment {selection.team.name}">
+    <header>
+      <hgroup>
+        <h3>"{team_name(selection.team)} furrow, straightened"</h3>
+        <p>{describe_furrow(@marks.size, @straightened.turns.size)}</p>
+      </hgroup>
+    </header>
+    <div class="strip-canvas">
+      <PlotCanvas
+        id="strip"
+        aria-label="From A to B: {spell_marks(@marks)}"
+        area={@straightened.area()}
+        plots={[selection.furrow.plots.map(plot => some(plot))]}
+        on.resize={@pixels_wide = value}
+      />
+    </div>
+  </section>
+}

@@ -1,0 +1,24 @@
+import test_tabs { css, open_tab }
+import ./playing { drag_along_strip, drag_over, drawn_field, drawn_strip }
+
+with test_tabs
+
+test "the strip straightens whichever furrow is selected" {
+  tab = open_tab("/")
+  drag_over(tab, [(0, 1), (1, 1)])
+  tab.click("Cross off")
+  drag_over(tab, [(1, 0)])
+  expect tab.is_visible("8 plots, 1 turn")
+  expect drawn_strip(tab) == ".x....##"
+  tab.click("North–south")
+  expect drawn_strip(tab) == ".#....#x"
+  expect tab.attribute(css("#strip"), "aria-label")
+    == "From A to B: blank, sown, blank, blank, blank, blank, sown, bare"
+}
+
+test "a run that's sown along the strip goes around the turn in the field" {
+  tab = open_tab("/")
+  tab.click("East–west furrow: 4 1, open")
+  drag_along_strip(tab, 3, 6)
+  expect drawn_field(tab) == ".... .... #... ###."
+}
