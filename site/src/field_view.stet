@@ -1,6 +1,6 @@
 // The field is two canvases, so that the scenery needn't be drawn again for every move.
 import browser
-import ./draw/field { Focus, draw_field }
+import ./draw/field { Focus, draw_ends, draw_field }
 import ./draw/pen { Pen }
 import ./draw/scenery { draw_scenery }
 import ./draw/signs { number_size, sign_for, whole_scene }
@@ -28,11 +28,12 @@ task paint_scenery {
 }
 
 task paint_field {
-  restart on game.puzzle, game.marks, @focus, @pixels_wide
+  restart on game.puzzle, game.marks, game.work.starts, @focus, @pixels_wide
 
   await next_draw()
   pen = Pen.fitted(document.element("canvas#field"), @scene) else return
   draw_field(pen, game.puzzle, game.marks, @focus)
+  draw_ends(pen, game.puzzle, game.work.starts, selection.furrow)
 }
 
 pub view FieldView() {

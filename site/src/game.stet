@@ -1,23 +1,25 @@
 // The field that's being played, and everything that the player can do to it.
 import ./rules/farm { Place }
 import ./rules/placements { Mark }
+import ./rules/runs { End }
 import ./rules/stroke { Stroke }
+import ./rules/work { Work }
 
 pub var place = Place.farm(0)
 pub live puzzle = @place.puzzle()
 
 pub var tool = Mark.sown
-var settled_marks = List.filled(@puzzle.land.size(), Mark.blank)
+pub var work = Work(@puzzle)
 var stroke: Stroke? = none
 
 // These are the marks to draw, which include a stroke that's still under way.
-pub live marks = @stroke?.applied_to(@settled_marks) else @settled_marks
+pub live marks = @stroke?.applied_to(@work.marks) else @work.marks
 
 pub fn choose_tool(mark: Mark) { @tool = mark }
 
 pub fn begin_stroke(plot: Int, uses_other_tool: Bool) {
   other_tool = if @tool == :sown { Mark.bare } else { Mark.sown }
-  @stroke = Stroke(@settled_marks, plot, if uses_other_tool { other_tool } else { @tool })
+  @stroke = Stroke(@work.marks, plot, if uses_other_tool { other_tool } else { @tool })
 }
 
 pub fn extend_stroke(plot: Int) {
@@ -25,8 +27,10 @@ pub fn extend_stroke(plot: Int) {
 }
 
 pub fn end_stroke() {
-  @settled_marks = @marks
+  @work.marks = @marks
   @stroke = none
 }
 
 pub fn drop_stroke() { @stroke = none }
+
+pub fn toggle_start(furrow: Int, end: End) { @work.toggle_start(furrow, end) }

@@ -62,10 +62,10 @@ pub fn selected_sign(tab: BrowserTab) -> Text {
   tab.texts(css(".sign[aria-pressed=true]")).join("|")
 }
 
-fn strip_pixel(tab: BrowserTab, at: Int) -> Point {
+fn strip_pixel(tab: BrowserTab, at: Int, within: Point = Point(0.5, 0.5)) -> Point {
   puzzle = Place.farm(0).puzzle()
   area = Strip(puzzle.land, puzzle.furrows[0], tab.bounding_box(css("#strip")).width).area()
-  pixel_in(tab, "#strip", area, Point(F64(at) + 0.5, 0.5))
+  pixel_in(tab, "#strip", area, within.plus(F64(at), 0.0))
 }
 
 pub fn drag_along_strip(tab: BrowserTab, from: Int, to: Int) {
@@ -79,4 +79,18 @@ pub fn drag_along_strip(tab: BrowserTab, from: Int, to: Int) {
 pub fn drawn_strip(tab: BrowserTab) -> Text {
   wait(50ms)
   List.filled_by(8, at => drawn_mark(tab, "#strip", strip_pixel(tab, at))).join("")
+}
+
+// The plots that an east–west furrow's two rulers cover, unless they've faded from red to gray.
+pub fn drawn_rulers(tab: BrowserTab) -> List<Text> {
+  wait(50ms)
+  [1.41, 1.86].map(y => {
+    List
+      .filled_by(8, at => {
+        pixel = strip_pixel(tab, at, within: Point(0.25, y))
+        color = tab.color_at(css("#strip"), pixel.x, pixel.y)
+        if color.r > 2 * color.g { "#" } else { "." }
+      })
+      .join("")
+  })
 }

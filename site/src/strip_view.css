@@ -9,6 +9,7 @@ header {
   display: flex;
   align-items: center;
   justify-content: center;
+  gap: clamp(0.5rem, 4vw, 3rem);
 }
 
 hgroup { text-align: center; }
@@ -20,4 +21,10 @@ h3 { color: var(--team); }
 .strip-canvas {
   position: relative;
   height: clamp(5rem, 15dvh, 8.5rem);
+}
+
+.start[aria-pressed="true"] {
+  color: white;
+  background: var(--team);
+  border-color: var(--team);
 }

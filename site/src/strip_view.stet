@@ -1,30 +1,36 @@
 import browser
+import icons { Icon }
 import ./draw/pen { Pen }
 import ./draw/strip { Strip }
 import ./game
 import ./plot_canvas { PlotCanvas }
+import ./rules/runs { End }
 import ./selection
 import ./words { describe_furrow, spell_marks, team_name }
 
 var pixels_wide = 0.0
 live straightened = Strip(game.puzzle.land, selection.furrow, @pixels_wide)
 live marks = selection.furrow.straighten(game.marks)
+live start = game.work.starts[selection.selected]
 
 pub view StripView() {
   task paint {
-    restart on @straightened, @marks, selection.pointed, @pixels_wide
+    restart on @straightened, @marks, @start, selection.pointed, @pixels_wide
 
     await next_draw()
     pen = Pen.fitted(document.element("canvas#strip"), @straightened.area()) else return
     @straightened.draw(pen, @marks, selection.pointed)
+    @straightened.draw_ends(pen, @start)
   }
 
   <section class="strip parchment {selection.team.name}">
     <header>
+      <StartButton end={:a}/>
       <hgroup>
         <h3>"{team_name(selection.team)} furrow, straightened"</h3>
         <p>{describe_furrow(@marks.size, @straightened.turns.size)}</p>
       </hgroup>
+      <StartButton end={:b}/>
     </header>
     <div class="strip-canvas">
       <PlotCanvas
@@ -36,4 +42,16 @@ pub view StripView() {
       />
     </div>
   </section>
+}
+
+view StartButton(end: End) {
+  <button
+    class="start"
+    aria-pressed={@start == end}
+    on.click={game.toggle_start(selection.selected, end)}
+  >
+    if end == :b { <Icon name={icons.arrow_left}/> }
+    "Starts at {end.letter}"
+    if end == :a { <Icon name={icons.arrow_right}/> }
+  </button>
 }

@@ -1,5 +1,5 @@
 import test_tabs { css, open_tab }
-import ./playing { drag_along_strip, drag_over, drawn_field, drawn_strip }
+import ./playing { drag_along_strip, drag_over, drawn_field, drawn_rulers, drawn_strip }
 
 with test_tabs
 
@@ -21,4 +21,26 @@ test "a run that's sown along the strip goes around the turn in the field" {
   tab.click("East–west furrow: 4 1, open")
   drag_along_strip(tab, 3, 6)
   expect drawn_field(tab) == ".... .... #... ###."
+}
+
+test "each furrow remembers which end the player thinks it starts at" {
+  tab = open_tab("/")
+  noted = css(".start[aria-pressed=true]")
+  tab.click("Starts at A")
+  tab.click("Starts at B")
+  expect tab.texts(noted) == ["Starts at B"]
+  tab.click("North–south")
+  expect tab.texts(noted) == []
+  tab.click("East–west")
+  expect tab.texts(noted) == ["Starts at B"]
+  tab.click("Starts at B")
+  expect tab.texts(noted) == []
+}
+
+test "the rulers lay the list out from each end, and a noted start fades the other" {
+  tab = open_tab("/")
+  tab.click("East–west furrow: 4 1, open")
+  expect drawn_rulers(tab) == ["####.#..", "..#.####"]
+  tab.click("Starts at B")
+  expect drawn_rulers(tab) == ["........", "..#.####"]
 }

@@ -5,6 +5,7 @@ import ../rules/placements { Mark }
 import ../rules/puzzle { Puzzle }
 import ../rules/runs { End }
 import ./geometry { Point, middle_of }
+import ./ox { draw_ox }
 import ./pen { Pen }
 import ./plots { draw_cursor, draw_end, draw_marks, draw_ridge, draw_selected_ridge, team_glow }
 import ./signs { number_size }
@@ -32,19 +33,33 @@ pub fn draw_field(pen: Pen, puzzle: Puzzle, marks: [Mark], focus: Focus) {
   }
 
   draw_cursor(pen, middle_of(land, focus.pointed), "#ffffff")
-  for end in End.all {
-    draw_end(pen, beyond_end(land, focus.selected, end), end, team, 0.6 * number_size(land))
+}
+
+// An ox stands at each end that's been noted as a start, and the selected furrow's ends are
+// lettered.
+pub fn draw_ends(pen: Pen, puzzle: Puzzle, starts: [End?], selected: Furrow) {
+  (land, team) = (puzzle.land, selected.team)
+  for index, furrow in puzzle.furrows {
+    if furrow.team != team { continue }
+    for end in End.all {
+      spot = beyond_end(land, furrow, end)
+      if starts[index] == end {
+        facing = spot.angle_to(middle_of(land, furrow.plot_at(end)))
+        pen.placed(spot, facing, 0.8, () => draw_ox(pen, team))
+      } else if furrow == selected {
+        draw_end(pen, spot, end, team, 0.6 * number_size(land))
+      }
+    }
   }
 }
 
 // The spot on the hedge that this end of the furrow runs into.
 fn beyond_end(land: Land, furrow: Furrow, end: End) -> Point {
   heading = furrow.team.heading
-  (plot, guess) = match end {
-    :a => (furrow.plots[0], heading.back())
-    :b => (furrow.plots[furrow.plots.size - 1], heading)
-  }
+  plot = furrow.plot_at(end)
 
+  // A pass of one plot has a hedge on both sides, and then A takes one side and B the other.
+  guess = if end == :a { heading.back() } else { heading }
   outward = if land.neighbor(plot, guess) is none { guess } else { guess.back() }
   middle_of(land, plot).plus(0.72 * F64(outward.east), 0.72 * F64(outward.south))
 }

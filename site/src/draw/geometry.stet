@@ -10,6 +10,8 @@ pub fn Point.toward(self, other: Point, share: F64) -> Point {
   @plus((other.x - @x) * share, (other.y - @y) * share)
 }
 
+pub fn Point.angle_to(self, other: Point) -> F64 { (other.y - @y).atan2(other.x - @x) }
+
 // Points along the way to `other`, no more than a quarter of a plot apart.
 pub fn Point.steps_to(self, other: Point) -> List<Point> {
   count = (4.0 * (other.x - @x).hypot(other.y - @y)).ceil().to_int_clamped(1, 1000)

@@ -8,7 +8,7 @@ import ./geometry { Area, Point }
 // A track leads from the board to its gate, on the edge of the soil.
 pub data Sign { board: Area, gate: Point }
 
-const hedge_room = 0.55
+const hedge_room = 0.66
 
 // A wide field has small plots, so its numbers take more of a plot to stay legible.
 pub fn number_size(land: Land) -> F64 { 0.22 + 0.026 * F64(land.width) }

@@ -5,6 +5,7 @@ import ../rules/placements { Mark }
 import ../rules/plowing { turns }
 import ../rules/runs { End }
 import ./geometry { Area, Point }
+import ./ox { draw_ox }
 import ./pen { Pen }
 import ./plots { draw_cursor, draw_end, draw_marks, draw_selected_ridge, sown_runs, team_color }
 
@@ -49,10 +50,20 @@ pub fn Strip.draw(self, pen: Pen, marks: [Mark], pointed: Int) {
     middle = run[0].toward(run[run.size - 1], 0.5)
     pen.label("{run.size}", Point(middle.x, -0.7 * @lettering), @lettering * 1.1, "#33261a")
   }
+}
 
+// Once the player has noted a start, an ox stands there, and the other end's ruler fades.
+pub fn Strip.draw_ends(self, pen: Pen, start: End?) {
+  team = @furrow.team
   for end in End.all {
-    draw_end(pen, Point(@from_end(end, -end_room / 2.0), 0.5), end, team, 0.2 + 0.45 * @lettering)
-    @draw_ruler(pen, end)
+    spot = Point(@from_end(end, -end_room / 2.0), 0.5)
+    if start == end {
+      pen.placed(spot, spot.angle_to(Point(0.5, 0.5)), 1.05, () => draw_ox(pen, team))
+    } else {
+      draw_end(pen, spot, end, team, 0.2 + 0.45 * @lettering)
+    }
+
+    @draw_ruler(pen, end, if start is none or start == end { team_color(team) } else { "#cfc3a8" })
   }
 }
 
@@ -69,9 +80,8 @@ fn draw_turn(pen: Pen, x: F64) {
 }
 
 // A ruler is the list drawn to scale, packed as tightly as it will go against one end.
-fn Strip.draw_ruler(self, pen: Pen, start: End) {
+fn Strip.draw_ruler(self, pen: Pen, start: End, color: Str) {
   y = 1.2 + @lettering * (if start == :a { 0.7 } else { 2.2 })
-  color = team_color(@furrow.team)
   var distance = 0.0
   for run in @furrow.list {
     near = @from_end(start, distance + 0.06)

@@ -2,10 +2,14 @@
 // marks has an entry for each plot of the land.
 import ./placements { Mark, agreed_marks, fits, is_placement, sown_plots }
 import ./plowing { Team }
-import ./runs { matches, obeys }
+import ./runs { End, matches, obeys }
 
 // The plots run from end A to end B, and the list runs from whichever end the oxen set out from.
 pub data Furrow { team: Team, plots: List<Int>, list: List<Int> }
+
+pub fn Furrow.plot_at(self, end: End) -> Int {
+  @plots[if end == :a { 0 } else { @plots.size - 1 }]
+}
 
 // Picks out this furrow's part of a sowing or of the marks.
 pub fn Furrow.straighten<T: Copy>(self, field: [T]) -> List<T> { @plots.map(plot => field[plot]) }

@@ -1,0 +1,15 @@
+import ./placements { Mark }
+import ./puzzle { Puzzle }
+import ./runs { End }
+
+// All that the player has done in one field: a mark for each plot, and for each furrow, the end
+// that they think its oxen set out from. That's only a reminder, and no rule depends on it.
+pub data Work { marks: List<Mark>, starts: List<End?> }
+
+pub fn Work.new(puzzle: Puzzle) -> Work {
+  Work { marks: puzzle.sowing.map(_ => Mark.blank), starts: List.filled(puzzle.furrows.size, none) }
+}
+
+pub fn Work.toggle_start(edit self, furrow: Int, end: End) {
+  @starts[furrow] = if @starts[furrow] == end { none } else { end }
+}
