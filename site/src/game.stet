@@ -1,15 +1,19 @@
 // The field that's being played, and everything that the player can do to it.
+import storage
+import ./rules/diary { Diary }
 import ./rules/farm { Place }
 import ./rules/placements { Mark }
 import ./rules/runs { End }
 import ./rules/stroke { Stroke }
 import ./rules/work { Work }
 
+live saved = storage.slot("diary", Diary {})
+
 pub var place = Place.farm(0)
 pub live puzzle = @place.puzzle()
 
 pub var tool = Mark.sown
-pub var work = Work(@puzzle)
+pub live work = @saved.value.work_in(@place, @puzzle)
 var stroke: Stroke? = none
 
 // These are the marks to draw, which include a stroke that's still under way.
@@ -27,10 +31,19 @@ pub fn extend_stroke(plot: Int) {
 }
 
 pub fn end_stroke() {
-  @work.marks = @marks
+  save(Work { ..@work, marks: @marks })
   @stroke = none
 }
 
 pub fn drop_stroke() { @stroke = none }
 
-pub fn toggle_start(furrow: Int, end: End) { @work.toggle_start(furrow, end) }
+pub fn toggle_start(furrow: Int, end: End) {
+  var changed = copy @work
+  changed.toggle_start(furrow, end)
+  save(changed)
+}
+
+fn save(changed: Work) {
+  here = @place
+  @saved.change(diary => diary.record(here, changed))
+}

@@ -1,10 +1,13 @@
 // What it means for a furrow to match its list. A furrow is read here as a straight line of plots,
 // from end A to end B, in which a sown plot is true.
+import json { Json }
 
 pub table End | letter: Str {
   a           | "A"
   b           | "B"
 }
+
+End is Json
 
 // The definition that every claim is stated in: the lengths of a line's sown stretches, in order.
 pub spec fn stretches(line: [Bool]) -> [Int] { stretches_before(line, 0) }

@@ -1,3 +1,4 @@
+import json { Json }
 import ./placements { Mark }
 import ./puzzle { Puzzle }
 import ./runs { End }
@@ -5,9 +6,20 @@ import ./runs { End }
 // All that the player has done in one field: a mark for each plot, and for each furrow, the end
 // that they think its oxen set out from. That's only a reminder, and no rule depends on it.
 pub data Work { marks: List<Mark>, starts: List<End?> }
+Work is Json
 
 pub fn Work.new(puzzle: Puzzle) -> Work {
   Work { marks: puzzle.sowing.map(_ => Mark.blank), starts: List.filled(puzzle.furrows.size, none) }
+}
+
+// Saved work may have been written by hand, or by a version of the page that had other fields.
+pub fn Work.suits(self, puzzle: Puzzle) -> Bool {
+  if @marks.size != puzzle.sowing.size or @starts.size != puzzle.furrows.size { return false }
+  for plot, mark in @marks {
+    if mark != :blank and not puzzle.land.is_soil[plot] { return false }
+  }
+
+  true
 }
 
 pub fn Work.toggle_start(edit self, furrow: Int, end: End) {
