@@ -29,19 +29,3 @@
   background: var(--parchment);
   box-shadow: 0 0 0 1px var(--parchment-edge), 0 6px 18px #2c401a40;
 }
-
-.panel {
-  grid-area: panel;
-  display: flex;
-  flex-direction: column;
-  gap: 1rem;
-  padding: 1.25rem;
-}
-
-h1 {
-  font-size: 2.1rem;
-  line-height: 1;
-}
-
-.panel .segmented { display: flex; }
-.panel .segmented > button { flex: 1; }

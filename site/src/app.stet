@@ -1,3 +1,4 @@
+import widgets/tooltips
 import ./field_view { FieldView }
 import ./panel { Panel }
 import ./strip_view { StripView }
@@ -7,5 +8,6 @@ view Page() {
     <Panel/>
     <FieldView/>
     <StripView/>
+    <tooltips.Tooltips/>
   </main>
 }

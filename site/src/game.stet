@@ -1,5 +1,6 @@
 // The field that's being played, and everything that the player can do to it.
 import storage
+import extra/undo
 import ./rules/diary { Diary }
 import ./rules/farm { Place }
 import ./rules/placements { Mark }
@@ -7,7 +8,11 @@ import ./rules/runs { End }
 import ./rules/stroke { Stroke }
 import ./rules/work { Work }
 
-live saved = storage.slot("diary", Diary {})
+// An undo mustn't erase what another tab has done since.
+live saved = storage.slot("diary", Diary {}, on.outside_change: @history.clear())
+var history = undo.History<Work>.new()
+pub live can_undo = @history.can_undo()
+pub live can_redo = @history.can_redo()
 
 pub var place = Place.farm(0)
 pub live puzzle = @place.puzzle()
@@ -31,7 +36,7 @@ pub fn extend_stroke(plot: Int) {
 }
 
 pub fn end_stroke() {
-  save(Work { ..@work, marks: @marks })
+  make_move(Work { ..@work, marks: @marks })
   @stroke = none
 }
 
@@ -40,10 +45,30 @@ pub fn drop_stroke() { @stroke = none }
 pub fn toggle_start(furrow: Int, end: End) {
   var changed = copy @work
   changed.toggle_start(furrow, end)
+  make_move(changed)
+}
+
+pub fn start_over() { make_move(Work(@puzzle)) }
+
+pub fn undo_move() {
+  var earlier = copy @work
+  if @history.undo(edit earlier) { save(earlier) }
+}
+
+pub fn redo_move() {
+  var later = copy @work
+  if @history.redo(edit later) { save(later) }
+}
+
+fn make_move(changed: Work) {
+  if changed == @work { return }
+  @history.record(@work)
   save(changed)
 }
 
+// A stroke that's under way was begun on the old marks, so it goes no further.
 fn save(changed: Work) {
+  @stroke = none
   here = @place
   @saved.change(diary => diary.record(here, changed))
 }

@@ -30,3 +30,33 @@ test "play goes on when what's saved can't be read, or nothing more can be saved
   drag_over(tab, [(2, 0)])
   expect drawn_field(tab) == "#.#. .... .... ...."
 }
+
+test "a whole stroke is one step to undo and redo" {
+  tab = open_tab("/")
+  expect tab.is_disabled("Undo")
+  drag_over(tab, [(0, 0)])
+  drag_over(tab, [(0, 1), (3, 1)])
+  tab.click("Undo")
+  expect drawn_field(tab) == "#... .... .... ...."
+  tab.click("Redo")
+  expect drawn_field(tab) == "#... #### .... ...."
+  expect tab.is_disabled("Redo")
+}
+
+test "starting over can be undone" {
+  tab = open_tab("/")
+  drag_over(tab, [(0, 0)])
+  tab.click("Start over")
+  expect drawn_field(tab) == ".... .... .... ...."
+  expect tab.is_disabled("Start over")
+  tab.click("Undo")
+  expect drawn_field(tab) == "#... .... .... ...."
+}
+
+test "one tab can't undo over another's work" {
+  (first, second) = (open_tab("/"), open_tab("/"))
+  drag_over(first, [(0, 0)])
+  expect not first.is_disabled("Undo")
+  drag_over(second, [(3, 3)])
+  expect first.is_disabled("Undo")
+}

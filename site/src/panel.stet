@@ -1,6 +1,7 @@
 import icons { Icon }
 import ./game
 import ./rules/plowing { Team }
+import ./rules/work { Work }
 import ./selection
 import ./words { team_name }
 
@@ -10,6 +11,7 @@ pub view Panel() {
     <h2>{game.place.title()}</h2>
     <Tools/>
     <Teams/>
+    <Moves/>
   </div>
 }
 
@@ -36,5 +38,37 @@ view Teams() {
         {team_name(team)}
       </button>
     }
+  </div>
+}
+
+view Moves() {
+  <div class="moves">
+    <button
+      class="icon"
+      aria-label="Undo"
+      data-tip="Undo"
+      disabled={not game.can_undo}
+      on.click={game.undo_move()}
+    >
+      <Icon name={icons.undo_2}/>
+    </button>
+    <button
+      class="icon"
+      aria-label="Redo"
+      data-tip="Redo"
+      disabled={not game.can_redo}
+      on.click={game.redo_move()}
+    >
+      <Icon name={icons.redo_2}/>
+    </button>
+    <button
+      class="icon"
+      aria-label="Start over"
+      data-tip="Start over"
+      disabled={game.work == Work(game.puzzle)}
+      on.click={game.start_over()}
+    >
+      <Icon name={icons.eraser}/>
+    </button>
   </div>
 }

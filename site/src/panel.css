@@ -1,0 +1,31 @@
+.panel {
+  grid-area: panel;
+  display: flex;
+  flex-direction: column;
+  gap: 0.75rem;
+  padding: 1.25rem;
+}
+
+h1, h2, p { margin: 0; }
+
+h1 {
+  font-size: 2.1rem;
+  line-height: 1;
+}
+
+.segmented {
+  display: flex;
+  background: #eee2c4;
+}
+
+.segmented > button { flex: 1; }
+
+.team[aria-pressed="true"] {
+  color: white;
+  background: var(--team);
+}
+
+.moves {
+  display: flex;
+  gap: 0.4rem;
+}
