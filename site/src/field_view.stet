@@ -1,5 +1,6 @@
 // The field is two canvases, so that the scenery needn't be drawn again for every move.
 import browser
+import ./advice
 import ./draw/field { Focus, draw_ends, draw_field }
 import ./draw/pen { Pen }
 import ./draw/scenery { draw_scenery }
@@ -17,6 +18,7 @@ live focus = Focus {
   selected: selection.furrow,
   crossing: game.puzzle.furrows[selection.crossing],
   pointed: selection.pointed,
+  ringed: advice.ringed,
 }
 
 task paint_scenery {

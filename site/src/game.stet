@@ -36,11 +36,13 @@ pub fn extend_stroke(plot: Int) {
 }
 
 pub fn end_stroke() {
-  make_move(Work { ..@work, marks: @marks })
+  set_marks(@marks)
   @stroke = none
 }
 
 pub fn drop_stroke() { @stroke = none }
+
+pub fn set_marks(changed: [Mark]) { make_move(Work { ..@work, marks: changed }) }
 
 pub fn toggle_start(furrow: Int, end: End) {
   var changed = copy @work

@@ -29,3 +29,19 @@ h1 {
   display: flex;
   gap: 0.4rem;
 }
+
+.hint { flex: 1; }
+
+.guidance, .advice {
+  display: grid;
+  align-content: start;
+  gap: 0.6rem;
+}
+
+.advice {
+  padding: 0.7rem 0.85rem;
+  border-radius: var(--radius);
+  background: #dff0d2;
+}
+
+.advice.mistake { background: #fadccf; }

@@ -1,4 +1,5 @@
 import icons { Icon }
+import ./advice
 import ./game
 import ./rules/plowing { Team }
 import ./rules/work { Work }
@@ -12,6 +13,7 @@ pub view Panel() {
     <Tools/>
     <Teams/>
     <Moves/>
+    <Guidance/>
   </div>
 }
 
@@ -43,6 +45,7 @@ view Teams() {
 
 view Moves() {
   <div class="moves">
+    <button class="hint" on.click={advice.give_hint()}><Icon name={icons.lightbulb}/>"Hint"</button>
     <button
       class="icon"
       aria-label="Undo"
@@ -70,5 +73,26 @@ view Moves() {
     >
       <Icon name={icons.eraser}/>
     </button>
+  </div>
+}
+
+view Guidance() {
+  <div class="guidance" role="status">
+    if advice.current is some(given) {
+      <div class="advice" class.mistake={given.is_about_mistake}>
+        <p>{given.text}</p>
+        if given.is_about_mistake {
+          <button class="small" on.click={advice.rub_out_mistakes()}>"Rub out wrong marks"</button>
+        }
+      </div>
+    } else {
+      <p>
+        "Each sign lists the sown runs along one winding furrow. Runs have a gap between them, and may bend around a turn."
+      </p>
+      <p>
+        <strong>"Nobody saw which end the oxen started from,"</strong>
+        " so a list may read from A or from B."
+      </p>
+    }
   </div>
 }

@@ -50,8 +50,7 @@ pub fn drawn_field(tab: BrowserTab) -> Text {
 }
 
 fn drawn_mark(tab: BrowserTab, canvas: Str, pixel: Point) -> Text {
-  color = tab.color_at(css(canvas), pixel.x, pixel.y)
-  match "#{color.r.hex(2)}{color.g.hex(2)}{color.b.hex(2)}" {
+  match hex_at(tab, canvas, pixel) {
     "#f0c550" => "#"
     "#e6d5b8" => "x"
     else => "."
@@ -93,4 +92,18 @@ pub fn drawn_rulers(tab: BrowserTab) -> List<Text> {
       })
       .join("")
   })
+}
+
+// The column and row of each plot that has a hint's ring.
+pub fn drawn_rings(tab: BrowserTab) -> List<(Int, Int)> {
+  wait(50ms)
+  List.filled_by(16, plot => (Int(plot % 4), Int(plot / 4))).filter(((column, row)) => {
+    rim = field_pixel(tab, column, row).toward(field_pixel(tab, column + 1, row), 0.38)
+    hex_at(tab, "#field", rim) == "#7dffc0"
+  })
+}
+
+pub fn hex_at(tab: BrowserTab, canvas: Str, pixel: Point) -> Text {
+  color = tab.color_at(css(canvas), pixel.x, pixel.y)
+  "#{color.r.hex(2)}{color.g.hex(2)}{color.b.hex(2)}"
 }

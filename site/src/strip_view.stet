@@ -1,5 +1,6 @@
 import browser
 import icons { Icon }
+import ./advice
 import ./draw/pen { Pen }
 import ./draw/strip { Strip }
 import ./game
@@ -15,11 +16,11 @@ live start = game.work.starts[selection.selected]
 
 pub view StripView() {
   task paint {
-    restart on @straightened, @marks, @start, selection.pointed, @pixels_wide
+    restart on @straightened, @marks, @start, selection.pointed, advice.ringed, @pixels_wide
 
     await next_draw()
     pen = Pen.fitted(document.element("canvas#strip"), @straightened.area()) else return
-    @straightened.draw(pen, @marks, selection.pointed)
+    @straightened.draw(pen, @marks, selection.pointed, advice.ringed)
     @straightened.draw_ends(pen, @start)
   }
 

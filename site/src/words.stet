@@ -1,5 +1,6 @@
 // What the page calls things.
-import ./rules/placements { Mark }
+import ./rules/furrows { Furrow }
+import ./rules/placements { Mark, placements }
 import ./rules/plowing { Team }
 
 pub table team_name(team: Team) -> Str {
@@ -14,4 +15,33 @@ pub fn spell_marks(marks: [Mark]) -> Text { marks.map(mark => "{mark.name}").joi
 pub fn describe_furrow(plots: Int, turns: Int) -> Text {
   winding = if turns == 0 { "no turns" } else { turns.with_noun("turn", "turns") }
   "{plots.with_noun("plot", "plots")}, {winding}"
+}
+
+// The marks are the whole field's, from before the hint filled in `filled` plots.
+pub fn explain_hint(furrow: Furrow, marks: [Mark], filled: Int) -> Text {
+  found = placements(furrow.list, furrow.straighten(marks))
+  (from_a, from_b) = (Int(found.from_a.size), Int(found.from_b.size))
+  is_symmetric = furrow.list == furrow.list.reversed()
+  fit = match (from_a, from_b) {
+    _ if is_symmetric => "reads the same from both ends, and fits {ways(from_a)}"
+    (_, 0) => "can’t start at B any more, and fits {ways(from_a)} from A"
+    (0, _) => "can’t start at A any more, and fits {ways(from_b)} from B"
+    else => "fits {ways(from_a)} from A and {ways(from_b)} from B"
+  }
+
+  plots = if filled == 1 { "the ringed plot" } else { "the {filled} ringed plots" }
+  verdict = agreement(if is_symmetric { from_a } else { from_a + from_b })
+  "The list {spell_list(furrow.list)} {fit}. {verdict} {plots}."
+}
+
+fn ways(count: Int) -> Text { count.with_noun("way", "ways") }
+
+table agreement(count: Int) -> Str {
+  1    => "That settles"
+  2    => "Both agree on"
+  else => "They all agree on"
+}
+
+pub fn explain_mistake(furrow: Furrow) -> Text {
+  "There’s a wrong mark in the furrow listed {spell_list(furrow.list)}. Find it before you go on."
 }

@@ -7,11 +7,13 @@ import ../rules/runs { End }
 import ./geometry { Point, middle_of }
 import ./ox { draw_ox }
 import ./pen { Pen }
-import ./plots { draw_cursor, draw_end, draw_marks, draw_ridge, draw_selected_ridge, team_glow }
+import ./plots {
+  draw_cursor, draw_end, draw_marks, draw_ridge, draw_ring, draw_selected_ridge, team_glow,
+}
 import ./signs { number_size }
 
 // `crossing` is the other team's furrow through the plot that's pointed at.
-pub data Focus { selected: Furrow, crossing: Furrow, pointed: Int }
+pub data Focus { selected: Furrow, crossing: Furrow, pointed: Int, ringed: List<Int> }
 
 pub fn route_of(land: Land, furrow: Furrow) -> List<Point> {
   furrow.plots.map(plot => middle_of(land, plot))
@@ -32,6 +34,7 @@ pub fn draw_field(pen: Pen, puzzle: Puzzle, marks: [Mark], focus: Focus) {
     draw_marks(pen, route_of(land, furrow), furrow.straighten(marks))
   }
 
+  for plot in focus.ringed { draw_ring(pen, middle_of(land, plot)) }
   draw_cursor(pen, middle_of(land, focus.pointed), "#ffffff")
 }
 

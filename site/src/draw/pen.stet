@@ -31,6 +31,14 @@ pub fn Pen.oval(self, at: Point, radius_x: F64, radius_y: F64, color: Str, angle
 
 pub fn Pen.disc(self, at: Point, radius: F64, color: Str) { @oval(at, radius, radius, color) }
 
+pub fn Pen.circle(self, at: Point, radius: F64, width: F64, color: Str) {
+  @context.stroke_style = color
+  @context.line_width = width
+  @context.begin_path()
+  @context.arc(at.x, at.y, radius, 0, tau)
+  @context.stroke()
+}
+
 // They're filled as one shape, so that no seam shows where two of them meet.
 pub fn Pen.squares(self, middles: [Point], side: F64, color: Str) {
   @context.fill_style = color

@@ -96,3 +96,9 @@ pub fn draw_cursor(pen: Pen, middle: Point, color: Str) {
     }
   }
 }
+
+// A ring picks out a plot that a hint has just filled in.
+pub fn draw_ring(pen: Pen, middle: Point) {
+  pen.circle(middle, 0.38, 0.1, "#14432f")
+  pen.circle(middle, 0.38, 0.055, "#7dffc0")
+}

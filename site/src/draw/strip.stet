@@ -7,7 +7,9 @@ import ../rules/runs { End }
 import ./geometry { Area, Point }
 import ./ox { draw_ox }
 import ./pen { Pen }
-import ./plots { draw_cursor, draw_end, draw_marks, draw_selected_ridge, sown_runs, team_color }
+import ./plots {
+  draw_cursor, draw_end, draw_marks, draw_ring, draw_selected_ridge, sown_runs, team_color,
+}
 
 // `lettering` is the height of a number, in plots.
 pub data Strip { furrow: Furrow, turns: List<Int>, lettering: F64 }
@@ -40,12 +42,16 @@ pub fn Strip.route(self) -> List<Point> {
 }
 
 // The marks are the furrow's own, from end A to end B.
-pub fn Strip.draw(self, pen: Pen, marks: [Mark], pointed: Int) {
+pub fn Strip.draw(self, pen: Pen, marks: [Mark], pointed: Int, ringed: [Int]) {
   (route, team) = (@route(), @furrow.team)
   draw_selected_ridge(pen, route, team)
   draw_marks(pen, route, marks)
   for turn in @turns { draw_turn(pen, F64(turn)) }
-  if @furrow.plots.find(pointed) is some(at) { draw_cursor(pen, route[at], "#33261a") }
+  for at, plot in @furrow.plots {
+    if ringed.has(plot) { draw_ring(pen, route[at]) }
+    if plot == pointed { draw_cursor(pen, route[at], "#33261a") }
+  }
+
   for run in sown_runs(route, marks) {
     middle = run[0].toward(run[run.size - 1], 0.5)
     pen.label("{run.size}", Point(middle.x, -0.7 * @lettering), @lettering * 1.1, "#33261a")

@@ -1,0 +1,40 @@
+// Giving a hint, and remembering what there is to say about it.
+import ./game
+import ./rules/hints { hint, wrong_plots }
+import ./rules/placements { Mark }
+import ./selection
+import ./words { explain_hint, explain_mistake }
+
+pub data Advice { text: Text, ringed: List<Int> = [], is_about_mistake: Bool = false }
+
+var latest: Advice? = none
+var marks_advised_on: List<Mark> = []
+
+// Advice only holds for the marks that it left behind.
+pub live current = if @marks_advised_on == game.work.marks { @latest } else { none }
+pub live ringed: List<Int> = @current?.ringed else []
+
+pub fn give_hint() {
+  before = game.work.marks
+  found = hint(game.puzzle, before, selection.selected) else return
+  match found {
+    :wrong_mark(index) => {
+      selection.select(index)
+      @latest = Advice { text: explain_mistake(selection.furrow), is_about_mistake: true }
+    }
+    :forced(index, after) => {
+      selection.select(index)
+      game.set_marks(after)
+      filled = selection.furrow.plots.filter(plot => before[plot] != after[plot])
+      @latest = Advice { text: explain_hint(selection.furrow, before, filled.size), ringed: filled }
+    }
+  }
+
+  @marks_advised_on = game.work.marks
+}
+
+pub fn rub_out_mistakes() {
+  var marks = copy game.work.marks
+  for plot in wrong_plots(game.puzzle, game.work.marks) { marks[plot] = :blank }
+  game.set_marks(marks)
+}

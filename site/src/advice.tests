@@ -1,0 +1,38 @@
+import test_tabs { css, open_tab }
+import ./playing { drag_over, drawn_field, drawn_rings, selected_sign }
+
+with test_tabs
+
+test "a hint marks what both directions agree on, whichever start the player has noted" {
+  tab = open_tab("/")
+  tab.click(each("Sow", "Starts at A", "Starts at B"))
+  tab.click("Hint")
+
+  // From A the furrow is ####.#.#, and from B it's #.#.####.
+  expect drawn_field(tab) == "#.#. #.#. .... ...."
+  expect tab.texts(css(".advice"))
+    == ["The list 4 1 1 fits 1 way from A and 1 way from B. Both agree on the 4 ringed plots."]
+}
+
+test "a hint rings only the plots that it filled in, until the next move" {
+  tab = open_tab("/")
+  drag_over(tab, [(0, 0)])
+  tab.click("Hint")
+  expect drawn_rings(tab) == [(2, 0), (0, 1), (2, 1)]
+  tab.click("Undo")
+  expect drawn_field(tab) == "#... .... .... ...."
+  expect drawn_rings(tab) == []
+  expect tab.count(css(".advice")) == 0
+}
+
+test "after a mistake, a hint names the furrow and marks nothing" {
+  tab = open_tab("/")
+  drag_over(tab, [(2, 3), (3, 3)])
+  drag_over(tab, [(0, 0)])
+  tab.click("Hint")
+  expect selected_sign(tab) == "4 1"
+  expect tab.is_visible("There’s a wrong mark in the furrow listed 4 1. Find it before you go on.")
+  expect drawn_field(tab) == "#... .... .... ..##"
+  tab.click("Rub out wrong marks")
+  expect drawn_field(tab) == "#... .... .... ..#."
+}

@@ -1,0 +1,16 @@
+import ./rules/helpers { marks }
+
+fn explained(list: [Int], picture: Str, filled: Int) -> Text {
+  explain_hint(Furrow { team: :east_west, plots: [0, 1, 2, 3, 4], list }, marks(picture), filled)
+}
+
+expect explained([3], ".....", 1)
+  == "The list 3 reads the same from both ends, and fits 3 ways. They all agree on the ringed plot."
+
+expect explained([3, 1], ".#...", 4)
+  == "The list 3 1 can’t start at B any more, and fits 1 way from A. That settles the 4 ringed plots."
+
+expect explained([2, 1], "#x...", 1)
+  == "The list 2 1 can’t start at A any more, and fits 2 ways from B. Both agree on the ringed plot."
+
+expect describe_furrow(1, 0) == "1 plot, no turns"
