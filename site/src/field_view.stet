@@ -1,7 +1,7 @@
 // The field is two canvases, so that the scenery needn't be drawn again for every move.
 import browser
 import ./advice
-import ./draw/field { Focus, draw_ends, draw_field }
+import ./draw/field { Focus, draw_ends, draw_field, draw_sprouted_field }
 import ./draw/pen { Pen }
 import ./draw/scenery { draw_scenery }
 import ./draw/signs { number_size, sign_for, whole_scene }
@@ -9,6 +9,7 @@ import ./game
 import ./plot_canvas { PlotCanvas }
 import ./rules/furrows { Furrow, standing }
 import ./selection
+import ./sprouting
 import ./words { spell_list, team_name }
 
 var pixels_wide = 0.0
@@ -30,12 +31,16 @@ task paint_scenery {
 }
 
 task paint_field {
-  restart on game.puzzle, game.marks, game.work.starts, @focus, @pixels_wide
+  restart on game.puzzle, game.marks, game.work.starts, @focus, sprouting.current, @pixels_wide
 
   await next_draw()
   pen = Pen.fitted(document.element("canvas#field"), @scene) else return
-  draw_field(pen, game.puzzle, game.marks, @focus)
-  draw_ends(pen, game.puzzle, game.work.starts, selection.furrow)
+  if sprouting.current is some(harvest) {
+    draw_sprouted_field(pen, game.puzzle, selection.team, harvest)
+  } else {
+    draw_field(pen, game.puzzle, game.marks, @focus)
+    draw_ends(pen, game.puzzle, game.work.starts, selection.furrow)
+  }
 }
 
 pub view FieldView() {
@@ -68,7 +73,7 @@ view SignBoard(furrow: Furrow, index: Int) {
 
   <button
     class="sign plain {furrow.team.name} {@status.name}"
-    class.crossing={index == selection.crossing}
+    class.crossing={index == selection.crossing and not game.is_solved}
     aria-pressed={index == selection.selected}
     aria-label="{team_name(furrow.team)} furrow: {spell_list(furrow.list)}, {@status.name}"
     style.left="{100.0 * (@board.left - @scene.left) / @scene.width}%"

@@ -24,9 +24,12 @@ var stroke: Stroke? = none
 // These are the marks to draw, which include a stroke that's still under way.
 pub live marks = @stroke?.applied_to(@work.marks) else @work.marks
 
+pub live is_solved = @puzzle.is_solved(@work.marks)
+
 pub fn choose_tool(mark: Mark) { @tool = mark }
 
 pub fn begin_stroke(plot: Int, uses_other_tool: Bool) {
+  if @is_solved { return }
   other_tool = if @tool == :sown { Mark.bare } else { Mark.sown }
   @stroke = Stroke(@work.marks, plot, if uses_other_tool { other_tool } else { @tool })
 }
@@ -45,6 +48,7 @@ pub fn drop_stroke() { @stroke = none }
 pub fn set_marks(changed: [Mark]) { make_move(Work { ..@work, marks: changed }) }
 
 pub fn toggle_start(furrow: Int, end: End) {
+  if @is_solved { return }
   var changed = copy @work
   changed.toggle_start(furrow, end)
   make_move(changed)

@@ -45,7 +45,9 @@ view Teams() {
 
 view Moves() {
   <div class="moves">
-    <button class="hint" on.click={advice.give_hint()}><Icon name={icons.lightbulb}/>"Hint"</button>
+    <button class="hint" disabled={game.is_solved} on.click={advice.give_hint()}>
+      <Icon name={icons.lightbulb}/>"Hint"
+    </button>
     <button
       class="icon"
       aria-label="Undo"
@@ -78,7 +80,12 @@ view Moves() {
 
 view Guidance() {
   <div class="guidance" role="status">
-    if advice.current is some(given) {
+    if game.is_solved {
+      <div class="advice">
+        <h3>"{game.place.title()} has sprouted!"</h3>
+        <p>"Every furrow matches its list, and you’ve a fine crop of {game.place.crop().name}."</p>
+      </div>
+    } else if advice.current is some(given) {
       <div class="advice" class.mistake={given.is_about_mistake}>
         <p>{given.text}</p>
         if given.is_about_mistake {

@@ -107,3 +107,9 @@ pub fn hex_at(tab: BrowserTab, canvas: Str, pixel: Point) -> Text {
   color = tab.color_at(css(canvas), pixel.x, pixel.y)
   "#{color.r.hex(2)}{color.g.hex(2)}{color.b.hex(2)}"
 }
+
+pub fn solve_kitchen_plot(tab: BrowserTab) {
+  drag_over(tab, [(0, 0), (0, 3), (2, 3)])
+  drag_over(tab, [(1, 1), (3, 1), (3, 2)])
+  drag_over(tab, [(2, 0)])
+}

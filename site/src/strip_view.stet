@@ -7,20 +7,39 @@ import ./game
 import ./plot_canvas { PlotCanvas }
 import ./rules/runs { End }
 import ./selection
+import ./sprouting
 import ./words { describe_furrow, spell_marks, team_name }
 
 var pixels_wide = 0.0
 live straightened = Strip(game.puzzle.land, selection.furrow, @pixels_wide)
 live marks = selection.furrow.straighten(game.marks)
-live start = game.work.starts[selection.selected]
+
+// This is the player's own note until the field is solved, and after that it's the truth.
+live start = if game.is_solved {
+  selection.furrow.start_in(game.puzzle.sowing)
+} else {
+  game.work.starts[selection.selected]
+}
 
 pub view StripView() {
   task paint {
-    restart on @straightened, @marks, @start, selection.pointed, advice.ringed, @pixels_wide
+    restart on @straightened,
+      @marks,
+      @start,
+      selection.pointed,
+      advice.ringed,
+      sprouting.current,
+      @pixels_wide
 
     await next_draw()
     pen = Pen.fitted(document.element("canvas#strip"), @straightened.area()) else return
-    @straightened.draw(pen, @marks, selection.pointed, advice.ringed)
+    if sprouting.current is some(harvest) {
+      harvest.draw_soil(pen, selection.furrow, @straightened.route())
+      harvest.draw_growth(pen, selection.furrow, @straightened.route())
+    } else {
+      @straightened.draw(pen, @marks, selection.pointed, advice.ringed)
+    }
+
     @straightened.draw_ends(pen, @start)
   }
 
@@ -49,6 +68,7 @@ view StartButton(end: End) {
   <button
     class="start"
     aria-pressed={@start == end}
+    disabled={game.is_solved}
     on.click={game.toggle_start(selection.selected, end)}
   >
     if end == :b { <Icon name={icons.arrow_left}/> }

@@ -2,9 +2,11 @@
 import ../rules/furrows { Furrow }
 import ../rules/land { Land }
 import ../rules/placements { Mark }
+import ../rules/plowing { Team }
 import ../rules/puzzle { Puzzle }
 import ../rules/runs { End }
 import ./geometry { Point, middle_of }
+import ./harvest { Harvest }
 import ./ox { draw_ox }
 import ./pen { Pen }
 import ./plots {
@@ -36,6 +38,17 @@ pub fn draw_field(pen: Pen, puzzle: Puzzle, marks: [Mark], focus: Focus) {
 
   for plot in focus.ringed { draw_ring(pen, middle_of(land, plot)) }
   draw_cursor(pen, middle_of(land, focus.pointed), "#ffffff")
+}
+
+pub fn draw_sprouted_field(pen: Pen, puzzle: Puzzle, team: Team, harvest: Harvest) {
+  shown = puzzle.furrows.filter(furrow => furrow.team == team)
+  for furrow in shown {
+    harvest.draw_soil(pen, furrow, route_of(puzzle.land, furrow))
+  }
+
+  for furrow in shown {
+    harvest.draw_growth(pen, furrow, route_of(puzzle.land, furrow))
+  }
 }
 
 // An ox stands at each end that's been noted as a start, and the selected furrow's ends are

@@ -68,7 +68,7 @@ pub fn sown_runs(route: [Point], marks: [Mark]) -> List<List<Point>> {
   runs
 }
 
-fn draw_seeds(pen: Pen, middle: Point) {
+pub fn draw_seeds(pen: Pen, middle: Point) {
   for seed in 0..3 {
     angle = 2.1 * (F64(seed) + noise(middle, 0))
     at = middle.plus(0.14 * angle.cos(), 0.14 * angle.sin())

@@ -2,7 +2,7 @@
 // marks has an entry for each plot of the land.
 import ./placements { Mark, agreed_marks, fits, is_placement, sown_plots }
 import ./plowing { Team }
-import ./runs { End, matches, obeys }
+import ./runs { End, matches, matches_from, obeys }
 
 // The plots run from end A to end B, and the list runs from whichever end the oxen set out from.
 pub data Furrow { team: Team, plots: List<Int>, list: List<Int> }
@@ -13,6 +13,12 @@ pub fn Furrow.plot_at(self, end: End) -> Int {
 
 // Picks out this furrow's part of a sowing or of the marks.
 pub fn Furrow.straighten<T: Copy>(self, field: [T]) -> List<T> { @plots.map(plot => field[plot]) }
+
+// The end that the list reads from in this sowing. It's none unless just one end would do.
+pub fn Furrow.start_in(self, sowing: [Bool]) -> End? {
+  [only] = End.all.filter(end => matches_from(@straighten(sowing), @list, end)) else return none
+  only
+}
 
 pub spec fn sown_along(furrow: Furrow, sowing: [Bool]) -> [Bool] {
   furrow.plots.map(plot => sowing[plot])
