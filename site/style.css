@@ -29,3 +29,21 @@
   background: var(--parchment);
   box-shadow: 0 0 0 1px var(--parchment-edge), 0 6px 18px #2c401a40;
 }
+
+h2 {
+  font-family: var(--font-heading);
+  font-size: 1.35rem;
+}
+
+dialog.titled {
+  width: min(54rem, 100vw - 1.5rem);
+  max-width: none;
+  color: var(--ink);
+  background: var(--parchment);
+}
+
+dialog.titled header {
+  display: flex;
+  align-items: center;
+  justify-content: space-between;
+}

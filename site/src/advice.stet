@@ -1,5 +1,6 @@
 // Giving a hint, and remembering what there is to say about it.
 import ./game
+import ./rules/farm { Place }
 import ./rules/hints { hint, wrong_plots }
 import ./rules/placements { Mark }
 import ./selection
@@ -8,10 +9,10 @@ import ./words { explain_hint, explain_mistake }
 pub data Advice { text: Text, ringed: List<Int> = [], is_about_mistake: Bool = false }
 
 var latest: Advice? = none
-var marks_advised_on: List<Mark> = []
+var advised_on: (Place, List<Mark>)? = none
 
-// Advice only holds for the marks that it left behind.
-pub live current = if @marks_advised_on == game.work.marks { @latest } else { none }
+// Advice only holds for the field and the marks that it left behind.
+pub live current = if @advised_on == some((game.place, game.work.marks)) { @latest } else { none }
 pub live ringed: List<Int> = @current?.ringed else []
 
 pub fn give_hint() {
@@ -30,7 +31,7 @@ pub fn give_hint() {
     }
   }
 
-  @marks_advised_on = game.work.marks
+  @advised_on = (game.place, game.work.marks)
 }
 
 pub fn rub_out_mistakes() {

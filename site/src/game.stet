@@ -10,21 +10,33 @@ import ./rules/work { Work }
 
 // An undo mustn't erase what another tab has done since.
 live saved = storage.slot("diary", Diary {}, on.outside_change: @history.clear())
+pub live diary = @saved.value
+
 var history = undo.History<Work>.new()
 pub live can_undo = @history.can_undo()
 pub live can_redo = @history.can_redo()
 
-pub var place = Place.farm(0)
+// Each tab has its own place, and a new tab opens at the one that was last chosen.
+live last_place = storage.slot("place", Place.farm(0))
+pub var place = @last_place.value
 pub live puzzle = @place.puzzle()
 
 pub var tool = Mark.sown
-pub live work = @saved.value.work_in(@place, @puzzle)
+pub live work = @diary.work_in(@place, @puzzle)
 var stroke: Stroke? = none
 
 // These are the marks to draw, which include a stroke that's still under way.
 pub live marks = @stroke?.applied_to(@work.marks) else @work.marks
 
 pub live is_solved = @puzzle.is_solved(@work.marks)
+
+pub fn go_to(chosen: Place) {
+  if chosen == @place { return }
+  @place = chosen
+  @last_place.set(chosen)
+  @stroke = none
+  @history.clear()
+}
 
 pub fn choose_tool(mark: Mark) { @tool = mark }
 
@@ -75,6 +87,6 @@ fn make_move(changed: Work) {
 // A stroke that's under way was begun on the old marks, so it goes no further.
 fn save(changed: Work) {
   @stroke = none
-  here = @place
-  @saved.change(diary => diary.record(here, changed))
+  (here, has_won) = (@place, @puzzle.is_solved(changed.marks))
+  @saved.change(it => it.record(here, changed, has_won))
 }

@@ -13,6 +13,15 @@ h1 {
   line-height: 1;
 }
 
+.place {
+  display: flex;
+  align-items: center;
+  justify-content: space-between;
+  gap: 0.5rem;
+  padding-top: 0.9rem;
+  border-top: 1px solid var(--parchment-edge);
+}
+
 .segmented {
   display: flex;
   background: #eee2c4;

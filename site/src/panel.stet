@@ -6,10 +6,13 @@ import ./rules/work { Work }
 import ./selection
 import ./words { team_name }
 
-pub view Panel() {
+pub view Panel(on.open_farm) {
   <div class="panel parchment">
     <h1>"Turning at the Hedge"</h1>
-    <h2>{game.place.title()}</h2>
+    <div class="place">
+      <h2>{game.place.title()}</h2>
+      <button class="small" on.click={on.open_farm()}><Icon name={icons.map}/>"Fields"</button>
+    </div>
     <Tools/>
     <Teams/>
     <Moves/>
@@ -84,6 +87,9 @@ view Guidance() {
       <div class="advice">
         <h3>"{game.place.title()} has sprouted!"</h3>
         <p>"Every furrow matches its list, and you’ve a fine crop of {game.place.crop().name}."</p>
+        <button class="primary" on.click={game.go_to(game.diary.next_after(game.place))}>
+          "Next field"<Icon name={icons.arrow_right}/>
+        </button>
       </div>
     } else if advice.current is some(given) {
       <div class="advice" class.mistake={given.is_about_mistake}>

@@ -113,3 +113,8 @@ pub fn solve_kitchen_plot(tab: BrowserTab) {
   drag_over(tab, [(1, 1), (3, 1), (3, 2)])
   drag_over(tab, [(2, 0)])
 }
+
+pub fn visit_field(tab: BrowserTab, name: Str) {
+  tab.click("Fields")
+  tab.click(name)
+}

@@ -14,6 +14,10 @@ pub fn draw_scenery(pen: Pen, puzzle: Puzzle) {
     pen.dotted_line([sign.board.middle(), sign.gate], 0.06, "#a08850")
   }
 
+  draw_enclosure(pen, land)
+}
+
+pub fn draw_enclosure(pen: Pen, land: Land) {
   pen.squares(land.plots().map(plot => middle_of(land, plot)), 1.4, "#3f2a1b")
   draw_hedge(pen, bushes(land))
 }

@@ -13,15 +13,18 @@ const hedge_room = 0.66
 // A wide field has small plots, so its numbers take more of a plot to stay legible.
 pub fn number_size(land: Land) -> F64 { 0.22 + 0.026 * F64(land.width) }
 
-// The field, its hedges and all of its signs.
-pub fn whole_scene(puzzle: Puzzle) -> Area {
-  var scene = Area {
+pub fn hedged_area(land: Land) -> Area {
+  Area {
     left: -hedge_room,
     top: -hedge_room,
-    width: F64(puzzle.land.width) + 2.0 * hedge_room,
-    height: F64(puzzle.land.height()) + 2.0 * hedge_room,
+    width: F64(land.width) + 2.0 * hedge_room,
+    height: F64(land.height()) + 2.0 * hedge_room,
   }
+}
 
+// The field, its hedges and all of its signs.
+pub fn whole_scene(puzzle: Puzzle) -> Area {
+  var scene = hedged_area(puzzle.land)
   for furrow in puzzle.furrows { scene = scene.joined(sign_for(puzzle.land, furrow).board) }
   scene
 }

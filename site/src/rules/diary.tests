@@ -15,3 +15,12 @@ test "saved work that doesn't suit its field is set aside" {
   diary.works[goose_acre.title()] = work
   expect diary.work_in(goose_acre, puzzle) == Work(puzzle)
 }
+
+test "the next field is one that hasn't sprouted" {
+  diary = Diary { sprouted: ["Kitchen Plot", "Goose Acre", "World's End", "Croft no. 1"] }
+  expect diary.next_after(:farm(0)) == :farm(2)
+  expect diary.next_after(:farm(11)) == :farm(2)
+  expect diary.next_after(:open_country(:croft, 1)) == :open_country(:croft, 2)
+  expect Diary { sprouted: fields.map(field => field.name) }.next_after(:farm(4))
+    == :open_country(:estate, 1)
+}

@@ -1,0 +1,72 @@
+// The dialog in which a field is chosen.
+import browser
+import icons { Icon }
+import ./draw/field { draw_sprouted_field }
+import ./draw/harvest { Harvest, harvest_seconds }
+import ./draw/pen { Pen }
+import ./draw/scenery { draw_enclosure }
+import ./draw/signs { hedged_area }
+import ./game
+import ./rules/farm { Place, fields }
+import ./rules/generator { Acreage }
+import ./titled_dialog { TitledDialog }
+
+const places: List<Place> = List.filled_by(fields.size, index => Place.farm(index))
+
+pub view FarmDialog(on.close) {
+  live sprouted = places.count(place => game.diary.has_sprouted(place))
+
+  <TitledDialog title="Choose a field" on.close={on.close()}>
+    <h3>"The farm " <small>"{@sprouted} of {places.size} sprouted"</small></h3>
+    <div class="fields">
+      for place in places key place.title() {
+        <FieldCard place={place} on.choose={on.close()}/>
+      }
+    </div>
+    <h3>"Open country " <small>"Solve one, and another takes its place"</small></h3>
+    <div class="fields">
+      for acreage in Acreage.all {
+        <FieldCard place={game.diary.next_in_country(acreage)} on.choose={on.close()}/>
+      }
+    </div>
+  </TitledDialog>
+}
+
+view FieldCard(place: Place, on.choose) {
+  live has_sprouted = game.diary.has_sprouted(place)
+  live label = if @has_sprouted { "{place.title()}, sprouted" } else { place.title() }
+
+  <button
+    class="field plain"
+    aria-label={@label}
+    aria-current={place == game.place}
+    on.click={
+      game.go_to(place)
+      on.choose()
+    }
+  >
+    <canvas
+      key={@label}
+      aria-hidden="true"
+      on.mount={await draw_thumbnail(element, place, @has_sprouted)}
+    ></canvas>
+    <span>
+      if @has_sprouted { <Icon name={icons.check}/> }
+      {place.title()}
+    </span>
+  </button>
+}
+
+fn draw_thumbnail(canvas: HTMLCanvasElement, place: Place, has_sprouted: Bool) {
+  // The canvas has no size until its dialog has opened.
+  _ = await Window.next_frame()
+  puzzle = place.puzzle()
+  pen = Pen.fitted(canvas, hedged_area(puzzle.land)) else return
+  sowing = puzzle.sowing.map(is_sown => is_sown and has_sprouted)
+  draw_enclosure(pen, puzzle.land)
+  draw_sprouted_field(pen, puzzle, :east_west, Harvest {
+    crop: place.crop(),
+    sowing,
+    seconds: harvest_seconds,
+  })
+}

@@ -1,0 +1,37 @@
+import test_tabs { BrowserTab, css, open_tab }
+import ./playing { drag_over, drawn_field, solve_kitchen_plot, visit_field }
+
+with test_tabs
+
+fn field_name(tab: BrowserTab) -> Text { tab.texts(css(".place h2")).join("") }
+
+test "each field keeps its own work, and an undo doesn't reach into another" {
+  tab = open_tab("/")
+  drag_over(tab, [(0, 0), (1, 0)])
+  visit_field(tab, "Goose Acre")
+  expect tab.is_disabled("Undo") and tab.is_disabled("Start over")
+  tab.reload()
+  expect field_name(tab) == "Goose Acre"
+  visit_field(tab, "Kitchen Plot")
+  expect drawn_field(tab) == "##.. .... .... ...."
+}
+
+test "a field is counted once, however often it's solved or started over" {
+  tab = open_tab("/")
+  solve_kitchen_plot(tab)
+  tab.click("Start over")
+  solve_kitchen_plot(tab)
+  tab.click("Next field")
+  expect field_name(tab) == "Goose Acre"
+  tab.click("Fields")
+  expect tab.is_visible("1 of 12 sprouted") and tab.is_visible("Kitchen Plot, sprouted")
+}
+
+test "hints finish a field in open country, and another takes its place" {
+  tab = open_tab("/")
+  visit_field(tab, "Croft no. 1")
+  while not tab.is_disabled("Hint") { tab.click("Hint") }
+  expect tab.is_visible("Croft no. 1 has sprouted!")
+  tab.click("Next field")
+  expect field_name(tab) == "Croft no. 2"
+}
