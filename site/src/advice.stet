@@ -16,6 +16,7 @@ pub live current = if @advised_on == some((game.place, game.work.marks)) { @late
 pub live ringed: List<Int> = @current?.ringed else []
 
 pub fn give_hint() {
+  if game.is_solved { return }
   before = game.work.marks
   found = hint(game.puzzle, before, selection.selected) else return
   match found {

@@ -10,7 +10,7 @@ import ./plot_canvas { PlotCanvas }
 import ./rules/furrows { Furrow, standing }
 import ./selection
 import ./sprouting
-import ./words { spell_list, team_name }
+import ./words { describe_plot, spell_list, team_name }
 
 var pixels_wide = 0.0
 live scene = whole_scene(game.puzzle)
@@ -45,6 +45,9 @@ task paint_field {
 
 pub view FieldView() {
   <div class="pasture">
+    <p class="sr-only" aria-live="polite">
+      {describe_plot(game.puzzle.land, selection.cursor, game.marks)}
+    </p>
     <div
       class="scene"
       style.--columns={@scene.width}

@@ -57,6 +57,12 @@ pub fn end_stroke() {
 
 pub fn drop_stroke() { @stroke = none }
 
+pub fn toggle_mark(plot: Int, mark: Mark) {
+  if not @is_solved {
+    set_marks(Stroke(@work.marks, plot, mark).applied_to(@work.marks))
+  }
+}
+
 pub fn set_marks(changed: [Mark]) { make_move(Work { ..@work, marks: changed }) }
 
 pub fn toggle_start(furrow: Int, end: End) {

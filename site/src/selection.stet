@@ -26,6 +26,12 @@ pub fn move_to(plot: Int) {
   @hovered = none
 }
 
+// Moves the cursor toward end B of the selected furrow, or toward A if the distance is negative.
+pub fn move_along(distance: Int) {
+  at = @furrow.plots.find(@cursor) else panic("the selected furrow runs through the cursor")
+  if @furrow.plots.get(at + distance) is some(plot) { move_to(plot) }
+}
+
 pub fn select(index: Int) {
   chosen = game.puzzle.furrows[index]
   @team = chosen.team

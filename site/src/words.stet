@@ -1,5 +1,6 @@
 // What the page calls things.
 import ./rules/furrows { Furrow }
+import ./rules/land { Land }
 import ./rules/placements { Mark, placements }
 import ./rules/plowing { Team }
 
@@ -11,6 +12,10 @@ pub table team_name(team: Team) -> Str {
 pub fn spell_list(list: [Int]) -> Text { list.map(run => "{run}").join(" ") }
 
 pub fn spell_marks(marks: [Mark]) -> Text { marks.map(mark => "{mark.name}").join(", ") }
+
+pub fn describe_plot(land: Land, plot: Int, marks: [Mark]) -> Text {
+  "Row {land.row(plot) + 1}, column {land.column(plot) + 1}: {marks[plot].name}"
+}
 
 pub fn describe_furrow(plots: Int, turns: Int) -> Text {
   winding = if turns == 0 { "no turns" } else { turns.with_noun("turn", "turns") }

@@ -31,6 +31,16 @@ pub fn Land.neighbor(self, plot: Int, step: Step) -> Int? {
   @plot_at(@column(plot) + step.east, @row(plot) + step.south)
 }
 
+// The nearest soil in a direction, even if it's on the far side of a hedge.
+pub fn Land.next_soil(self, plot: Int, step: Step) -> Int? {
+  for distance in 1..max(@width, @height()) {
+    leap = Step { east: step.east * distance, south: step.south * distance }
+    if @neighbor(plot, leap) is some(found) { return found }
+  }
+
+  none
+}
+
 pub fn Land.plots(self) -> List<Int> {
   List.filled_by(@size(), plot => Int(plot)).filter(plot => @is_soil[plot])
 }

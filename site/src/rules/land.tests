@@ -10,3 +10,5 @@ test "a step never crosses a hedge, or wraps around to the next row" {
   expect compass.map(step => land.neighbor(2, step)) == [none, none, none, some(1)]
   expect compass.map(step => land.neighbor(3, step)) == [none, some(4), none, none]
 }
+
+expect compass.map(step => read_map(".~~.").0.next_soil(0, step)) == [none, some(3), none, none]

@@ -1,0 +1,56 @@
+// Everything in a field can be done from the keyboard.
+import widgets/shortcuts { Command }
+import ./advice
+import ./game
+import ./rules/land { Step }
+import ./rules/placements { Mark }
+import ./rules/runs { End }
+import ./selection
+
+pub type Action =
+  | move(Step)
+  | along(Int)
+  | mark(Mark)
+  | other_team
+  | note_start(End)
+  | hint
+  | undo
+  | redo
+
+pub const commands: List<Command<Action>> = [
+  Command { id: :mark(:sown), label: "Sow", keys: "s" },
+  Command { id: :mark(:bare), label: "Cross off", keys: "x" },
+  Command { id: :other_team, label: "Change team", keys: "t" },
+  Command { id: :hint, label: "Hint", keys: "h" },
+  Command { id: :note_start(:a), label: "Starts at A", keys: "a" },
+  Command { id: :note_start(:b), label: "Starts at B", keys: "b" },
+  Command { id: :along(-1), label: "Step toward A", keys: "," },
+  Command { id: :along(1), label: "Step toward B", keys: "." },
+  Command { id: :move(Step { east: 0, south: -1 }), label: "Step north", keys: "up" },
+  Command { id: :move(Step { east: 0, south: 1 }), label: "Step south", keys: "down" },
+  Command { id: :move(Step { east: -1, south: 0 }), label: "Step west", keys: "left" },
+  Command { id: :move(Step { east: 1, south: 0 }), label: "Step east", keys: "right" },
+  Command { id: :undo, label: "Undo", keys: "mod+z" },
+  Command { id: :redo, label: "Redo", keys: "mod+shift+z" },
+]
+
+pub fn perform(chosen: Action) {
+  match chosen {
+    :move(step) => if game.puzzle.land.next_soil(selection.pointed, step) is some(plot) {
+      selection.move_to(plot)
+    }
+    :along(distance) => selection.move_along(distance)
+    :mark(mark) => {
+      selection.move_to(selection.pointed)
+      game.toggle_mark(selection.cursor, mark)
+    }
+    :other_team => {
+      selection.move_to(selection.pointed)
+      selection.choose_team(selection.team.other())
+    }
+    :note_start(end) => game.toggle_start(selection.selected, end)
+    :hint => advice.give_hint()
+    :undo => game.undo_move()
+    :redo => game.redo_move()
+  }
+}

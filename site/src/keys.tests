@@ -1,0 +1,43 @@
+import test_tabs { BrowserTab, css, open_tab }
+import ./playing { drawn_field, point_at_plot, selected_sign, solve_kitchen_plot }
+
+with test_tabs
+
+fn press_all(tab: BrowserTab, presses: Str) {
+  for press in presses.words() { tab.press(press) }
+}
+
+test "the arrows stop at the hedge, and S and X mark the cursor's plot" {
+  tab = open_tab("/")
+  press_all(tab, "left up s right x down s s down s")
+  expect drawn_field(tab) == "#x.. .... .#.. ...."
+  expect tab.texts(css(".pasture p")) == ["Row 3, column 2: sown"]
+}
+
+test "a step along the furrow follows it around the turn" {
+  tab = open_tab("/")
+  press_all(tab, ", . . . . . s t b")
+  expect drawn_field(tab) == ".... ..#. .... ...."
+  expect selected_sign(tab) == "1 2 2"
+  expect tab.texts(css(".start[aria-pressed=true]")) == ["Starts at B"]
+}
+
+test "an undo in the middle of a drag ends the drag" {
+  tab = open_tab("/")
+  press_all(tab, "s right s")
+  point_at_plot(tab, 0, 2)
+  tab.pointer_down()
+  tab.press("ctrl+z")
+  point_at_plot(tab, 3, 2)
+  tab.pointer_up()
+  expect drawn_field(tab) == "#... .... .... ...."
+  tab.press("ctrl+shift+z")
+  expect drawn_field(tab) == "##.. .... .... ...."
+}
+
+test "no key makes a move in a field that has sprouted" {
+  tab = open_tab("/")
+  solve_kitchen_plot(tab)
+  press_all(tab, "x s h a ctrl+z")
+  expect drawn_field(tab) == "#... #### #..# ###."
+}
