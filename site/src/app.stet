@@ -2,22 +2,26 @@ import widgets/shortcuts
 import widgets/tooltips
 import ./farm_view { FarmDialog }
 import ./field_view { FieldView }
+import ./help_view { HelpDialog }
 import ./keys
 import ./panel { Panel }
 import ./strip_view { StripView }
 
+type Popup = farm | help
+
 view Page() {
-  var is_choosing = false
+  var opened: Popup? = none
   var listener = shortcuts.Listener()
 
   <main
     class="page light"
     on.keydown={if @listener.press(event, keys.commands) is some(chosen) { keys.perform(chosen) }}
   >
-    <Panel on.open_farm={@is_choosing = true}/>
+    <Panel on.open_farm={@opened = :farm} on.open_help={@opened = :help}/>
     <FieldView/>
     <StripView/>
-    if @is_choosing { <FarmDialog on.close={@is_choosing = false}/> }
+    if @opened == :farm { <FarmDialog on.close={@opened = none}/> }
+    if @opened == :help { <HelpDialog on.close={@opened = none}/> }
     <tooltips.Tooltips/>
   </main>
 }

@@ -1,12 +1,13 @@
 import icons { Icon }
 import ./advice
+import ./example_view { Example }
 import ./game
 import ./rules/plowing { Team }
 import ./rules/work { Work }
 import ./selection
 import ./words { team_name }
 
-pub view Panel(on.open_farm) {
+pub view Panel(on.open_farm, on.open_help) {
   <div class="panel parchment">
     <h1>"Turning at the Hedge"</h1>
     <div class="place">
@@ -17,6 +18,9 @@ pub view Panel(on.open_farm) {
     <Teams/>
     <Moves/>
     <Guidance/>
+    <button class="ghost" on.click={on.open_help()}>
+      <Icon name={icons.book_open}/>"How to play"
+    </button>
   </div>
 }
 
@@ -106,6 +110,7 @@ view Guidance() {
         <strong>"Nobody saw which end the oxen started from,"</strong>
         " so a list may read from A or from B."
       </p>
+      <Example/>
     }
   </div>
 }

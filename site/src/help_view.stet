@@ -1,0 +1,43 @@
+import widgets/shortcuts
+import ./example_view { Example }
+import ./keys
+import ./titled_dialog { TitledDialog }
+
+pub view HelpDialog(on.close) {
+  <TitledDialog title="How to play" on.close={on.close()}>
+    <div class="help">
+      <div>
+        <p>
+          "Two ox teams have plowed this field, one east–west and one north–south, doubling back at the hedges. " "Work out which plots were sown."
+        </p>
+        <p>
+          "Each furrow’s sign lists its sown runs in order, with at least one bare plot between them. " "A run may continue around a turn, and the list may read from either end."
+        </p>
+        <Example/>
+        <ul>
+          <li>
+            <strong>"Click or drag"</strong>
+            " to sow, in the field or in the strip below it. " "The right button or Shift uses the other tool. Crosses are only notes."
+          </li>
+          <li>
+            <strong>"Choose a sign"</strong>
+            " to straighten its furrow. " "The bars under the strip are its list, drawn to scale from each end."
+          </li>
+          <li>
+            <strong>"Starts at A or B"</strong>
+            " stands an ox at that end, to remind you of what you’ve worked out."
+          </li>
+          <li>
+            <strong>"A tick"</strong>
+            " on a sign means that its furrow matches, though the other team may disagree. " "A red ! means that its list no longer fits."
+          </li>
+          <li>
+            <strong>"A hint"</strong>
+            " marks only the plots on which every possible placement agrees, from both ends. " "No field needs a guess."
+          </li>
+        </ul>
+      </div>
+      <div class="wide-only"><shortcuts.Sheet commands={keys.commands}/></div>
+    </div>
+  </TitledDialog>
+}
