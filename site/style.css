@@ -15,9 +15,10 @@
 
 .page {
   display: grid;
-  grid-template: "panel field" minmax(20rem, 1fr) "panel strip" auto / 19rem minmax(0, 1fr);
+  grid-template: "panel field" minmax(0, 1fr) "panel strip" auto / 19rem minmax(0, 1fr);
   gap: 0.75rem 1rem;
-  min-height: 100dvh;
+  height: 100dvh;
+  min-height: 34rem;
   padding: 1rem;
   color: var(--ink);
   background: radial-gradient(ellipse at 62% 35%, #bcd27f, #8fb25c 60%, #739a4c);
@@ -28,6 +29,14 @@
   border-radius: 16px;
   background: var(--parchment);
   box-shadow: 0 0 0 1px var(--parchment-edge), 0 6px 18px #2c401a40;
+}
+
+:where(button:not(.primary, .ghost, .plain, .segmented > *)) {
+  background: #eee2c4;
+}
+
+:where(button:not(.primary, .ghost, .plain, .segmented > *):enabled:hover) {
+  background: #e4d3a8;
 }
 
 h2 {
@@ -46,4 +55,16 @@ dialog.titled header {
   display: flex;
   align-items: center;
   justify-content: space-between;
+}
+
+@media (max-width: 52rem) {
+  .page {
+    grid-template: "masthead" auto "field" clamp(18rem, 48dvh, 92vw) "strip" auto "controls" 1fr / minmax(0, 1fr);
+    gap: 0.5rem;
+    height: auto;
+    min-height: 100dvh;
+    padding: 0.5rem;
+  }
+
+  .parchment { padding: 0.6rem; }
 }

@@ -1,4 +1,5 @@
 import test_tabs { css, open_tab }
+import ./playing { visit_field }
 
 with test_tabs
 
@@ -15,4 +16,21 @@ test "the help lists the keys, which do nothing while it's open" {
   tab.press("escape")
   expect not tab.is_visible("Change team")
   expect tab.is_disabled("Undo")
+}
+
+test "the widest field fits a phone, with its strip below it" {
+  tab = open_tab("/")
+  tab.resize(360, 740)
+  visit_field(tab, "World's End")
+  expect not tab.overflows_horizontally(css("html"))
+  (field, strip) = (tab.bounding_box(css("#field")), tab.bounding_box(css("#strip")))
+  expect field.width > 320.0
+  expect field.y + field.height < strip.y and strip.y + strip.height < 740.0
+}
+
+test "the page survives being clicked at random" {
+  set_time_limit(120s)
+  tab = open_tab("/")
+  tab.set_frame_rate(4)
+  tab.run_random_steps(60)
 }

@@ -3,7 +3,7 @@ import ./playing { drag_over, drawn_field, solve_kitchen_plot, visit_field }
 
 with test_tabs
 
-fn field_name(tab: BrowserTab) -> Text { tab.texts(css(".place h2")).join("") }
+fn field_name(tab: BrowserTab) -> Text { tab.texts(css(".masthead h2")).join("") }
 
 test "each field keeps its own work, and an undo doesn't reach into another" {
   tab = open_tab("/")

@@ -3,23 +3,31 @@
   display: flex;
   flex-direction: column;
   gap: 0.75rem;
-  padding: 1.25rem;
+  min-height: 0;
 }
 
-h1, h2, p { margin: 0; }
+.masthead {
+  display: grid;
+  grid-template: "title title" "place fields" / 1fr auto;
+  align-items: center;
+  gap: 0.8rem 0.5rem;
+}
+
+.masthead button { grid-area: fields; }
+h1, h2, h3, p { margin: 0; }
+h2 { grid-area: place; }
 
 h1 {
-  font-size: 2.1rem;
-  line-height: 1;
+  grid-area: title;
+  color: #3d5a1c;
+  font-size: 2.5rem;
+  line-height: 0.98;
 }
 
-.place {
-  display: flex;
-  align-items: center;
-  justify-content: space-between;
-  gap: 0.5rem;
-  padding-top: 0.9rem;
-  border-top: 1px solid var(--parchment-edge);
+.controls {
+  display: grid;
+  gap: 0.65rem;
+  overflow-y: auto;
 }
 
 .segmented {
@@ -54,3 +62,17 @@ h1 {
 }
 
 .advice.mistake { background: #fadccf; }
+
+/* On a narrow screen, the title goes above the field and the controls go below the strip. */
+@media (max-width: 52rem) {
+  .panel { display: contents; }
+  .controls { grid-area: controls; gap: 0.5rem; }
+  h1 { font-size: 1.4rem; }
+  h2 { font-size: 1rem; }
+
+  .masthead {
+    grid-area: masthead;
+    grid-template-areas: "title fields" "place fields";
+    row-gap: 0.1rem;
+  }
+}

@@ -8,19 +8,21 @@ import ./selection
 import ./words { team_name }
 
 pub view Panel(on.open_farm, on.open_help) {
-  <div class="panel parchment">
-    <h1>"Turning at the Hedge"</h1>
-    <div class="place">
+  <div class="panel">
+    <header class="masthead parchment">
+      <h1>"Turning at the Hedge"</h1>
       <h2>{game.place.title()}</h2>
       <button class="small" on.click={on.open_farm()}><Icon name={icons.map}/>"Fields"</button>
+    </header>
+    <div class="controls parchment">
+      <Tools/>
+      <Teams/>
+      <Moves/>
+      <Guidance/>
+      <button class="ghost" on.click={on.open_help()}>
+        <Icon name={icons.book_open}/>"How to play"
+      </button>
     </div>
-    <Tools/>
-    <Teams/>
-    <Moves/>
-    <Guidance/>
-    <button class="ghost" on.click={on.open_help()}>
-      <Icon name={icons.book_open}/>"How to play"
-    </button>
   </div>
 }
 

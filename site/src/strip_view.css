@@ -28,3 +28,10 @@ h3 { color: var(--team); }
   background: var(--team);
   border-color: var(--team);
 }
+
+@media (max-width: 34rem) {
+  header { justify-content: space-between; gap: 0.25rem; }
+  h3 { display: none; }
+  .start { padding-inline: 0.5rem; font-size: 0.85rem; }
+  .strip-canvas { height: 5.25rem; }
+}
