@@ -40,8 +40,9 @@ pub fn go_to(chosen: Place) {
 
 pub fn choose_tool(mark: Mark) { @tool = mark }
 
+pub live can_begin_stroke = @stroke is none and not @is_solved
+
 pub fn begin_stroke(plot: Int, uses_other_tool: Bool) {
-  if @is_solved { return }
   other_tool = if @tool == :sown { Mark.bare } else { Mark.sown }
   @stroke = Stroke(@work.marks, plot, if uses_other_tool { other_tool } else { @tool })
 }

@@ -61,7 +61,7 @@ pub fn selected_sign(tab: BrowserTab) -> Text {
   tab.texts(css(".sign[aria-pressed=true]")).join("|")
 }
 
-fn strip_pixel(tab: BrowserTab, at: Int, within: Point = Point(0.5, 0.5)) -> Point {
+pub fn strip_pixel(tab: BrowserTab, at: Int, within: Point = Point(0.5, 0.5)) -> Point {
   puzzle = Place.farm(0).puzzle()
   area = Strip(puzzle.land, puzzle.furrows[0], tab.bounding_box(css("#strip")).width).area()
   pixel_in(tab, "#strip", area, within.plus(F64(at), 0.0))

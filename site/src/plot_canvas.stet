@@ -23,8 +23,9 @@ pub view PlotCanvas(area: Area, plots: [List<Int?>], on.resize: F64, ...canvas) 
   fn press(event: PointerEvent) {
     if @drag is not none or event.button is not (0 | 2) { return }
     plot = plot_at(point_of(event)) else return
-    @drag = Drag { pointer: event.id, last: point_of(event) }
     selection.move_to(plot)
+    if not game.can_begin_stroke { return }
+    @drag = Drag { pointer: event.id, last: point_of(event) }
     game.begin_stroke(plot, uses_other_tool: event.button == 2 or event.shift)
   }
 

@@ -1,5 +1,5 @@
 import test_tabs { css, open_blank_tab, open_tab }
-import ./playing { drag_over, drawn_field, field_pixel, point_at_plot }
+import ./playing { drag_over, drawn_field, field_pixel, point_at_plot, strip_pixel }
 
 with test_tabs
 
@@ -52,9 +52,15 @@ test "a touch that's interrupted leaves no marks" {
 
 test "a second finger neither joins a stroke nor ends it" {
   tab = open_tab("/")
-  (from, to, stray) = (field_pixel(tab, 0, 0), field_pixel(tab, 1, 0), field_pixel(tab, 3, 3))
+  (from, to) = (field_pixel(tab, 0, 0), field_pixel(tab, 1, 0))
+  (canvas, stray) = if each(true, false) {
+    ("#field", field_pixel(tab, 3, 3))
+  } else {
+    ("#strip", strip_pixel(tab, 6))
+  }
+
   tab.finger_down(css("#field"), from.x, from.y)
-  tab.finger_down(css("#field"), stray.x, stray.y, finger: 2)
+  tab.finger_down(css(canvas), stray.x, stray.y, finger: 2)
   tab.finger_up(finger: 2)
   tab.finger_move(css("#field"), to.x, to.y)
   tab.finger_up()
