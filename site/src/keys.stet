@@ -35,19 +35,16 @@ pub const commands: List<Command<Action>> = [
 ]
 
 pub fn perform(chosen: Action) {
+  // The bracket follows the mouse, and these keys act wherever the bracket is.
+  if chosen is :move(_) | :along(_) | :mark(_) | :other_team {
+    selection.move_to(selection.pointed)
+  }
+
   match chosen {
-    :move(step) => if game.puzzle.land.next_soil(selection.pointed, step) is some(plot) {
-      selection.move_to(plot)
-    }
+    :move(step) => selection.move_by(step)
     :along(distance) => selection.move_along(distance)
-    :mark(mark) => {
-      selection.move_to(selection.pointed)
-      game.toggle_mark(selection.cursor, mark)
-    }
-    :other_team => {
-      selection.move_to(selection.pointed)
-      selection.choose_team(selection.team.other())
-    }
+    :mark(mark) => game.toggle_mark(selection.cursor, mark)
+    :other_team => selection.choose_team(selection.team.other())
     :note_start(end) => game.toggle_start(selection.selected, end)
     :hint => advice.give_hint()
     :undo => game.undo_move()

@@ -22,6 +22,13 @@ test "a step along the furrow follows it around the turn" {
   expect tab.texts(css(".start[aria-pressed=true]")) == ["Starts at B"]
 }
 
+test "the keys go on from the plot that the mouse points at" {
+  tab = open_tab("/")
+  point_at_plot(tab, 0, 2)
+  press_all(tab, ". s")
+  expect drawn_field(tab) == ".... .... .... #..."
+}
+
 test "an undo in the middle of a drag ends the drag" {
   tab = open_tab("/")
   press_all(tab, "s right s")

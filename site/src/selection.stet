@@ -1,6 +1,7 @@
 // Which furrow the player is looking at. It's the one that the chosen team plowed through the
 // cursor.
 import ./game
+import ./rules/land { Step }
 import ./rules/plowing { Team }
 
 pub var team = Team.east_west
@@ -24,6 +25,10 @@ pub fn hover(plot: Int?) { @hovered = plot }
 pub fn move_to(plot: Int) {
   @last_chosen = plot
   @hovered = none
+}
+
+pub fn move_by(step: Step) {
+  if game.puzzle.land.next_soil(@cursor, step) is some(plot) { move_to(plot) }
 }
 
 // Moves the cursor toward end B of the selected furrow, or toward A if the distance is negative.
