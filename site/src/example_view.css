@@ -17,3 +17,5 @@ figcaption {
   color: inherit;
   text-align: center;
 }
+
+strong { word-spacing: 0.3em; }

@@ -17,11 +17,12 @@ pub view HelpDialog(on.close) {
         <ul>
           <li>
             <strong>"Click or drag"</strong>
-            " to sow, in the field or in the strip below it. " "The right button or Shift uses the other tool. Crosses are only notes."
+            " to sow, in the field or in the strip below it. " "The right button or Shift uses the other tool. Crossing off bare plots is optional."
           </li>
           <li>
             <strong>"Choose a sign"</strong>
-            " to straighten its furrow. " "The bars under the strip are its list, drawn to scale from each end."
+            " to straighten its furrow. " "The bars under the strip are its list, drawn to scale from each end. "
+            "The dotted path in the field is the other team’s furrow through the plot you point at."
           </li>
           <li>
             <strong>"Starts at A or B"</strong>

@@ -106,7 +106,8 @@ view Guidance() {
       </div>
     } else {
       <p>
-        "Each sign lists the sown runs along one winding furrow. Runs have a gap between them, and may bend around a turn."
+        "Click or drag to sow the field. Each sign lists the sown runs along one winding furrow. "
+        "Runs have a gap between them, and may bend around a turn."
       </p>
       <p>
         <strong>"Nobody saw which end the oxen started from,"</strong>

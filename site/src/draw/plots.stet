@@ -37,7 +37,7 @@ pub fn draw_ridge(pen: Pen, route: [Point], color: Str = "#6a482d") {
     (from, to) = (route[at - 1], route[at])
     border = from.toward(to, 0.5)
     (x, y) = ((to.y - from.y) * 0.4, (to.x - from.x) * 0.4)
-    pen.line([border.plus(x, y), border.plus(-x, -y)], 0.03, "#3f2a1bb0")
+    pen.line([border.plus(x, y), border.plus(-x, -y)], 0.04, "#3f2a1bd0")
   }
 }
 

@@ -18,8 +18,26 @@ pub fn draw_scenery(pen: Pen, puzzle: Puzzle) {
 }
 
 pub fn draw_enclosure(pen: Pen, land: Land) {
+  draw_ponds(pen, land)
   pen.squares(land.plots().map(plot => middle_of(land, plot)), 1.4, "#3f2a1b")
   draw_hedge(pen, bushes(land))
+}
+
+// Ground that has soil on every side of it is a pond.
+fn draw_ponds(pen: Pen, land: Land) {
+  var water = List<Point>()
+  for plot, is_soil in land.is_soil {
+    if not is_soil and compass.all(step => land.next_soil(plot, step) is not none) {
+      water.push(middle_of(land, plot))
+    }
+  }
+
+  pen.squares(water, 1.0, "#6fb1c4")
+  for middle in water {
+    lily = middle.toward(water[0].toward(water[water.size - 1], 0.5), 0.5).jittered(4, 0.25)
+    pen.disc(lily, 0.1, "#4f9a55")
+    if noise(middle, 3) < 0.6 { pen.disc(lily.plus(0.02, -0.02), 0.045, "#ffe3ee") }
+  }
 }
 
 fn draw_pasture(pen: Pen, scene: Area) {
@@ -68,7 +86,7 @@ fn is_clear_of_soil(land: Land, bush: Point) -> Bool {
 
 // Each layer is finished before the next, so that the bushes grow together.
 fn draw_hedge(pen: Pen, hedge: [Point]) {
-  for bush in hedge { pen.disc(bush.plus(0.03, 0.05), 0.23, "#1c2a1040") }
+  for bush in hedge { pen.disc(bush.plus(0.02, 0.03), 0.28, "#24401c50") }
   for bush in hedge {
     pen.disc(bush.jittered(1, 0.07), 0.18 + 0.06 * noise(bush, 0), "#2f5526")
   }

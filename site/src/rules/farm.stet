@@ -112,7 +112,7 @@ pub const fields: List<Field> = [
       """,
   },
   Field {
-    name: "Spinney Ground",
+    name: "Dewpond Field",
     crop: :wheat,
     map: """
       .#..##.#
