@@ -6,7 +6,12 @@ import ./runs { obeys, stretches, stretches_before }
 pub type Mark = blank | sown | bare
 Mark is Json
 
-pub fn Mark.allows(self, is_sown: Bool) -> Bool { self == :blank or (self == :sown) == is_sown }
+pub fn Mark.allows(self, is_sown: Bool) -> Bool {
+  // The search and its claims both call this, so a slip here would otherwise fool them alike.
+  claim result == if is_sown { self != :bare } else { self != :sown }
+
+  self == :blank or (self == :sown) == is_sown
+}
 
 // A plot that's left blank counts as bare, so nobody has to cross off the whole field.
 pub fn sown_plots(marks: [Mark]) -> List<Bool> { marks.map(mark => mark == :sown) }
