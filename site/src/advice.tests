@@ -36,3 +36,14 @@ test "after a mistake, a hint names the furrow and marks nothing" {
   tab.click("Rub out wrong marks")
   expect drawn_field(tab) == "#... .... .... ..#."
 }
+
+test "a hint is about the selected furrow, if that has anything to give" {
+  tab = open_tab("/")
+  tab.click("North–south")
+  tab.click("Hint")
+
+  // The run of 5 starts at one of the first four plots, so it always covers the turn.
+  expect drawn_field(tab) == ".... .... .... ##.."
+  expect tab.texts(css(".advice"))
+    == ["The list 5 1 fits 3 ways from A and 3 ways from B. They all agree on the 2 ringed plots."]
+}

@@ -1,5 +1,5 @@
-import test_tabs { css, open_tab }
-import ./playing { drag_over, point_at_plot, selected_sign }
+import test_tabs { css, open_tab, wait }
+import ./playing { drag_over, field_pixel, hex_at, point_at_plot, selected_sign }
 
 with test_tabs
 
@@ -30,4 +30,18 @@ test "a sign is ticked when its furrow matches from either end, and flagged when
   drag_over(tab, [(3, 3)])
   expect tab.texts(css(".sign.matched")) == []
   expect tab.texts(css(".sign.impossible")) == ["4 1"]
+}
+
+test "an ox takes the place of the letter at the end that's been noted" {
+  tab = open_tab("/")
+  tab.click("Starts at B")
+  wait(50ms)
+
+  // End B is at the west of row 1, and the ox's muzzle reaches just into that plot.
+  rows_with_an_ox = [0, 1, 2, 3].filter(row => {
+    muzzle = field_pixel(tab, 0, row).toward(field_pixel(tab, -1, row), 0.364)
+    hex_at(tab, "#field", muzzle) == "#dd9f8f"
+  })
+
+  expect rows_with_an_ox == [1]
 }

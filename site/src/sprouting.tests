@@ -58,3 +58,16 @@ test "a stray click doesn't spoil the crop, but the last move can be undone" {
   expect not tab.is_visible(good_news)
   expect drawn_field(tab) == "#... #### #..# ###."
 }
+
+test "a field that's solved again sprouts again" {
+  tab = open_tab("/")
+  tab.set_frame_rate(5)
+  solve_kitchen_plot(tab)
+  wait(7s)
+  tab.click("Undo")
+  tab.click("Redo")
+  wait(500ms)
+  expect drawn_cabbages(tab) == ".... .... .... ...."
+  wait(7s)
+  expect drawn_cabbages(tab) == "@.@. @@@@ @..@ @@@."
+}

@@ -1,5 +1,8 @@
-import test_tabs { css, open_tab }
-import ./playing { drag_along_strip, drag_over, drawn_field, drawn_rulers, drawn_strip }
+import test_tabs { css, open_tab, wait }
+import ./draw/geometry { Point }
+import ./playing {
+  drag_along_strip, drag_over, drawn_field, drawn_rulers, drawn_strip, hex_at, strip_pixel,
+}
 
 with test_tabs
 
@@ -43,4 +46,14 @@ test "the rulers lay the list out from each end, and a noted start fades the oth
   expect drawn_rulers(tab) == ["####.#..", "..#.####"]
   tab.click("Starts at B")
   expect drawn_rulers(tab) == ["........", "..#.####"]
+}
+
+test "a sprig of hedge stands in the strip where the furrow turns" {
+  tab = open_tab("/")
+  wait(50ms)
+  sprigs = [1, 2, 3, 4, 5, 6, 7].filter(at => {
+    hex_at(tab, "#strip", strip_pixel(tab, at, within: Point(0.0, 1.06))) == "#437230"
+  })
+
+  expect sprigs == [4]
 }

@@ -52,10 +52,14 @@ pub fn Strip.draw(self, pen: Pen, marks: [Mark], pointed: Int, ringed: [Int]) {
     if plot == pointed { draw_cursor(pen, route[at], "#33261a") }
   }
 
-  for run in sown_runs(route, marks) {
-    middle = run[0].toward(run[run.size - 1], 0.5)
-    pen.label("{run.size}", Point(middle.x, -0.7 * @lettering), @lettering * 1.1, "#33261a")
+  for (length, x) in @run_labels(marks) {
+    pen.label(length, Point(x, -0.7 * @lettering), @lettering * 1.1, "#33261a")
   }
+}
+
+// Each sown run's length, and how far along the strip its middle is.
+fn Strip.run_labels(self, marks: [Mark]) -> List<(Text, F64)> {
+  sown_runs(@route(), marks).map(run => ("{run.size}", run[0].toward(run[run.size - 1], 0.5).x))
 }
 
 // Once the player has noted a start, an ox stands there, and the other end's ruler fades.
