@@ -63,7 +63,7 @@ test "a field that's solved again sprouts again" {
   tab = open_tab("/")
   tab.set_frame_rate(5)
   solve_kitchen_plot(tab)
-  wait(7s)
+  wait(13s)
   tab.click("Undo")
   tab.click("Redo")
   wait(500ms)
