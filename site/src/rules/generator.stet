@@ -19,8 +19,10 @@ pub const longest_list = 5
 
 pub fn generate(acreage: Acreage, seed: Int) -> Puzzle {
   var dice = random.new(seed)
-  land = shape_land(acreage.side, edit dice)
   loop {
+    // Each try has its own land. A very short furrow's list always reads the same both ways, so
+    // some shapes have no good sowing at all.
+    land = shape_land(acreage.side, edit dice)
     puzzle = sow(land, 2 * acreage.side, edit dice) else continue
     if effort(puzzle) <= acreage.most_effort { return puzzle }
   }

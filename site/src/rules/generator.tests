@@ -15,3 +15,7 @@ test "hints alone finish a generated field, whose furrows turn and whose lists f
 
 // Each plot is a furrow of its own, with one placement from each end.
 expect puzzle_from("###.#", 1).map(puzzle => effort(puzzle)) == 2
+
+test "a seed whose first land has no good sowing still gives a field" {
+  expect is_solved_by_hints(generate(:croft, each(56, 70, 168)))
+}
