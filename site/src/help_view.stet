@@ -8,20 +8,25 @@ pub view HelpDialog(on.close) {
     <div class="help">
       <div>
         <p>
-          "Two ox teams have plowed this field, one east–west and one north–south, doubling back at the hedges. " "Work out which plots were sown."
+          "Two ox teams have plowed this field, one east–west and one north–south, "
+          "doubling back at the hedges. "
+          "Work out which plots were sown."
         </p>
         <p>
-          "Each furrow’s sign lists its sown runs in order, with at least one bare plot between them. " "A run may continue around a turn, and the list may read from either end."
+          "Each furrow’s sign lists its sown runs in order, with at least one bare plot between them. "
+          "A run may continue around a turn, and the list may read from either end."
         </p>
         <Example/>
         <ul>
           <li>
             <strong>"Click or drag"</strong>
-            " to sow, in the field or in the strip below it. " "The right button or Shift uses the other tool. Crossing off bare plots is optional."
+            " to sow, in the field or in the strip below it. "
+            "The right button or Shift uses the other tool. Crossing off bare plots is optional."
           </li>
           <li>
             <strong>"Choose a sign"</strong>
-            " to straighten its furrow. " "The bars under the strip are its list, drawn to scale from each end. "
+            " to straighten its furrow. "
+            "The bars under the strip are its list, drawn to scale from each end. "
             "The dotted path in the field is the other team’s furrow through the plot you point at."
           </li>
           <li>
@@ -30,11 +35,13 @@ pub view HelpDialog(on.close) {
           </li>
           <li>
             <strong>"A tick"</strong>
-            " on a sign means that its furrow matches, though the other team may disagree. " "A red ! means that its list no longer fits."
+            " on a sign means that its furrow matches, though the other team may disagree. "
+            "A red ! means that its list no longer fits."
           </li>
           <li>
             <strong>"A hint"</strong>
-            " marks only the plots on which every possible placement agrees, from both ends. " "No field needs a guess."
+            " marks only the plots on which every possible placement agrees, from both ends. "
+            "No field needs a guess."
           </li>
         </ul>
       </div>
