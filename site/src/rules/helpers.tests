@@ -24,3 +24,14 @@ pub fn is_solved_by_hints(puzzle: Puzzle) -> Bool {
   while hint(puzzle, known, 0) is some(:forced(_, hinted)) { known = hinted }
   puzzle.is_solved(known)
 }
+
+// The puzzle's map, as `read_map` takes it, but with a space between rows.
+pub fn map_of(puzzle: Puzzle) -> Text {
+  rows = puzzle.land.rows().map(row => row.map(plot => symbol(plot, puzzle.sowing)).join(""))
+  rows.join(" ")
+}
+
+fn symbol(plot: Int?, sowing: [Bool]) -> Text {
+  soil = plot else return "~"
+  if sowing[soil] { "#" } else { "." }
+}
