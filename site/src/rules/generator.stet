@@ -1,4 +1,4 @@
-// Makes new fields from a seed. Nothing here needs a proof, since Puzzle.of has the last word.
+// Makes new fields from a seed. Puzzle.of has the last word on whether one is fair.
 import json { Json }
 import random { Rng }
 import ./furrows { Furrow, deduce_all }
@@ -18,6 +18,8 @@ Acreage is Json
 pub const longest_list = 5
 
 pub fn generate(acreage: Acreage, seed: Int) -> Puzzle {
+  claim effort(result) <= acreage.most_effort
+
   var dice = random.new(seed)
   loop {
     // Each try has its own land. A very short furrow's list always reads the same both ways, so
