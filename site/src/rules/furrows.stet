@@ -35,9 +35,7 @@ pub type Standing = open | matched | impossible
 
 pub fn standing(list: [Int], marks: [Mark]) -> Standing {
   claim (result == :matched) == obeys(marks.map(mark => mark == :sown), list)
-  claim if result == :impossible {
-    every line: List<Bool> { not is_placement(line, list, marks) }
-  }
+  claim (result == :impossible) == (every line: List<Bool> { not is_placement(line, list, marks) })
 
   if matches(sown_plots(marks), list) { return :matched }
   if agreed_marks(list, marks) is none { :impossible } else { :open }
