@@ -20,6 +20,20 @@ pub fn Land.height(self) -> Int { @size() / @width }
 pub fn Land.column(self, plot: Int) -> Int { plot % @width }
 pub fn Land.row(self, plot: Int) -> Int { plot / @width }
 
+pub fn Land.has_soil(self, plot: Int) -> Bool { 0 <= plot < @size() and @is_soil[plot] }
+
+// Whether one step leads from a plot of soil to another.
+pub spec fn leads(land: Land, from: Int, step: Step, to: Int) -> Bool {
+  land.has_soil(from)
+    and land.has_soil(to)
+    and land.column(to) == land.column(from) + step.east
+    and land.row(to) == land.row(from) + step.south
+}
+
+pub spec fn meets_hedge(land: Land, from: Int, step: Step) -> Bool {
+  every to in 0..land.size() { not leads(land, from, step, to) }
+}
+
 // The result is none unless there's soil there.
 pub fn Land.plot_at(self, column: Int, row: Int) -> Int? {
   if not (0 <= column < @width and 0 <= row < @height()) { return none }
@@ -28,6 +42,10 @@ pub fn Land.plot_at(self, column: Int, row: Int) -> Int? {
 }
 
 pub fn Land.neighbor(self, plot: Int, step: Step) -> Int? {
+  claim if @has_soil(plot) {
+    every to: Int { (result == to) == leads(self, plot, step, to) }
+  }
+
   @plot_at(@column(plot) + step.east, @row(plot) + step.south)
 }
 
@@ -42,6 +60,11 @@ pub fn Land.next_soil(self, plot: Int, step: Step) -> Int? {
 }
 
 pub fn Land.plots(self) -> List<Int> {
+  claim every plot: Int { result.has(plot) == @has_soil(plot) }
+  claim every later in 0..result.size {
+    every earlier in 0..later { result[earlier] < result[later] }
+  }
+
   List.filled_by(@size(), plot => Int(plot)).filter(plot => @is_soil[plot])
 }
 
@@ -51,6 +74,10 @@ pub fn Land.rows(self) -> List<List<Int?>> {
 
 // The plots from `start` up to the next hedge.
 pub fn Land.pass_from(self, start: Int, heading: Step) -> List<Int> {
+  require @has_soil(start)
+  claim result.first() == start and meets_hedge(self, result[result.size - 1], heading)
+  claim every at in 1..result.size { leads(self, result[at - 1], heading, result[at]) }
+
   var pass: List<Int> = [start]
   while @neighbor(pass[pass.size - 1], heading) is some(plot) { pass.push(plot) }
   pass

@@ -13,6 +13,10 @@ test "a furrow ends where another pass would be too long" {
   expect routes("...\n...", :east_west, 5) == [[0, 1, 2], [5, 4, 3]]
 }
 
+test "a furrow ends after its second turn, however short it is" {
+  expect routes("..\n..\n..\n..", :east_west, 20) == [[0, 1, 3, 2, 4, 5], [7, 6]]
+}
+
 test "a team turns at the hedge that runs along both passes" {
   expect routes("..~\n...", :east_west, 9) == [[1, 0, 3, 4, 5]]
 }
@@ -46,5 +50,17 @@ test "a furrow is unbroken, and only turns at a hedge" (bits: u32, team: Team, r
         land.neighbor(from, heading) is none and land.neighbor(to, heading) is none
       })
     }
+  }
+}
+
+test "a furrow turns at most twice, and never past its reach" (
+  bits: u32,
+  team: Team,
+  reach: Reach,
+) {
+  for route in plow(land_from_bits(bits), team, reach) {
+    lanes = Set.of(route.map(plot => if team == :east_west { plot / 6 } else { plot % 6 }))
+    expect lanes.size <= 3
+    expect route.size <= reach or lanes.size == 1
   }
 }
