@@ -9,6 +9,11 @@ test "hints alone finish each field of the farm, and its lists fit their signs" 
   expect puzzle.furrows.all(furrow => 1 <= furrow.list.size <= longest_list)
 }
 
+test "no furrow on the farm is more than twice as long as its field is wide" {
+  puzzle = Place.farm(each(0..fields.size)).puzzle()
+  expect puzzle.furrows.all(furrow => furrow.plots.size <= 2 * puzzle.land.width)
+}
+
 test "the farm's fields never get easier" {
   efforts = List.filled_by(fields.size, index => effort(Place.farm(index).puzzle()))
   expect efforts == efforts.sorted()

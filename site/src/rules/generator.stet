@@ -4,6 +4,7 @@ import random { Rng }
 import ./furrows { Furrow, deduce_all }
 import ./land { Land }
 import ./placements { Mark, placements }
+import ./plowing { longest_route }
 import ./puzzle { Puzzle, survey }
 
 pub table Acreage | title: Str | side: Int | most_effort: Int {
@@ -19,6 +20,7 @@ pub const longest_list = 5
 
 pub fn generate(acreage: Acreage, seed: Int) -> Puzzle {
   claim effort(result) <= acreage.most_effort
+  claim every furrow in result.furrows { furrow.plots.size <= 2 * result.land.width }
 
   var dice = random.new(seed)
   loop {
@@ -32,6 +34,8 @@ pub fn generate(acreage: Acreage, seed: Int) -> Puzzle {
 
 // Takes a bite out of some corners of a square, and may run a hedge in from the north or south.
 fn shape_land(side: Int, edit dice: Rng) -> Land {
+  claim result.width == side and result.height() == side
+
   var is_soil = List.filled(side * side, true)
   for corner in 0..4 {
     (columns, rows) = (dice.below(side / 4 + 2), 1 + dice.below(side / 3))
@@ -53,6 +57,11 @@ fn shape_land(side: Int, edit dice: Rng) -> Land {
 // Scatters seed, and then sows more wherever a solver would have to guess. It gives up as soon as
 // the lists are poor, since starting again is cheap.
 fn sow(land: Land, reach: Int, edit dice: Rng) -> Puzzle? {
+  claim if result is some(puzzle) {
+    puzzle.land == land
+      and every furrow in puzzle.furrows { furrow.plots.size <= longest_route(land, reach) }
+  }
+
   var sowing = scatter(land, edit dice)
   loop {
     furrows = survey(land, sowing, reach, 0)

@@ -26,9 +26,13 @@ spec fn lane(land: Land, team: Team, plot: Int) -> Int {
   if team == :east_west { land.row(plot) } else { land.column(plot) }
 }
 
+spec fn heading_back(team: Team) -> Step {
+  Step { east: -team.heading.east, south: -team.heading.south }
+}
+
 // Whether the team moves over from one plot to the other, with a hedge running along both.
 spec fn is_turn(land: Land, team: Team, from: Int, to: Int) -> Bool {
-  leads(land, from, team.over, to) and any heading in [team.heading, team.heading.back()] {
+  leads(land, from, team.over, to) and any heading in [team.heading, heading_back(team)] {
     meets_hedge(land, from, heading) and meets_hedge(land, to, heading)
   }
 }
@@ -51,6 +55,11 @@ pub spec fn turn_count(land: Land, team: Team, route: [Int]) -> Int {
   lane(land, team, route[route.size - 1]) - lane(land, team, route[0])
 }
 
+// A single pass is never cut short, even if it's longer than the team's reach.
+pub spec fn longest_route(land: Land, reach: Int) -> Int {
+  max(reach, max(land.width, land.height()))
+}
+
 // The route of each of a team's furrows, from end A to end B. The team doesn't turn into a pass
 // that would take its furrow past `reach` plots.
 pub fn plow(land: Land, team: Team, reach: Int) -> List<List<Int>> {
@@ -61,7 +70,7 @@ pub fn plow(land: Land, team: Team, reach: Int) -> List<List<Int>> {
   claim every route in result { is_route(land, team, route) }
   claim every route in result { turn_count(land, team, route) <= 2 }
   claim every route in result { route.size <= reach or turn_count(land, team, route) == 0 }
-  claim every route in result { route.size <= max(reach, max(land.width, land.height())) }
+  claim every route in result { route.size <= longest_route(land, reach) }
 
   var routes = List<List<Int>>(), plowed = Set<Int>()
   order = working_order(land, team)

@@ -3,7 +3,7 @@ import random
 import ./furrows { Furrow, deduce_all, solves, sown_along }
 import ./land { Land }
 import ./placements { Mark, sown_plots }
-import ./plowing { Team, plow }
+import ./plowing { Team, is_route, longest_route, plow, turn_count }
 import ./runs { End, matches, obeys, reading, run_lengths }
 
 pub type Puzzle {
@@ -13,6 +13,9 @@ pub type Puzzle {
 }
   claim @sowing.size == @land.size()
   claim every furrow in @furrows { furrow.lies_within(@sowing.size) }
+  // Each plot of soil lies in just one furrow of each team, and no other plot lies in any.
+  claim cover_the_soil_once(@furrows, @land)
+  claim every furrow in @furrows { is_well_plowed(@land, furrow) }
   // The sowing matches every list, and no other way to sow the soil does.
   claim solves(@sowing, @furrows)
   claim every other: List<Bool> {
@@ -23,10 +26,30 @@ pub type Puzzle {
     }
   }
 
+pub spec fn is_well_plowed(land: Land, furrow: Furrow) -> Bool {
+  is_route(land, furrow.team, furrow.plots) and turn_count(land, furrow.team, furrow.plots) <= 2
+}
+
+pub spec fn cover_the_soil_once(furrows: [Furrow], land: Land) -> Bool {
+  every team: Team {
+    every plot: Int {
+      furrows_through(furrows, plot, team) == Int(land.has_soil(plot))
+    }
+  }
+}
+
+pub spec fn furrows_through(furrows: [Furrow], plot: Int, team: Team) -> Int {
+  furrows.count(furrow => furrow.team == team and furrow.plots.has(plot))
+}
+
 // The result is none if the field can't be worked out without a guess. The seed chooses the end
 // that each list is written from.
 pub fn Puzzle.of(land: Land, sowing: [Bool], reach: Int, seed: u64) -> Puzzle? {
   require sowing.size == land.size()
+  claim if result is some(puzzle) { puzzle.land == land and puzzle.sowing == sowing }
+  claim if result is some(puzzle) {
+    every furrow in puzzle.furrows { furrow.plots.size <= longest_route(land, reach) }
+  }
 
   furrows = survey(land, sowing, reach, seed)
   deduced = deduce_all(furrows, sowing.size)
@@ -41,10 +64,42 @@ pub fn Puzzle.of(land: Land, sowing: [Bool], reach: Int, seed: u64) -> Puzzle? {
 pub fn survey(land: Land, sowing: [Bool], reach: Int, seed: u64) -> List<Furrow> {
   claim every furrow in result { furrow.lies_within(sowing.size) }
   claim solves(sowing, result)
+  claim cover_the_soil_once(result, land)
+  claim every furrow in result {
+    is_well_plowed(land, furrow) and furrow.plots.size <= longest_route(land, reach)
+  }
 
   var furrows = List<Furrow>(), dice = random.new(seed)
-  for team in Team.all {
-    for route in plow(land, team, reach) {
+  for teams_done, team in Team.all {
+    invariant every furrow in furrows {
+      is_well_plowed(land, furrow) and furrow.plots.size <= longest_route(land, reach)
+    }
+
+    invariant every other: Team {
+      every plot: Int {
+        furrows_through(furrows, plot, other)
+          == Int(Int(other) < teams_done and land.has_soil(plot))
+      }
+    }
+
+    spec earlier = furrows
+    routes = plow(land, team, reach)
+    for at, route in routes {
+      invariant every furrow in furrows {
+        is_well_plowed(land, furrow) and furrow.plots.size <= longest_route(land, reach)
+      }
+
+      invariant every other: Team {
+        every plot: Int {
+          furrows_through(furrows, plot, other)
+            == if other == team {
+              routes[..at].count(done => done.has(plot))
+            } else {
+              furrows_through(earlier, plot, other)
+            }
+        }
+      }
+
       furrows.push(listed(team, route, sowing, if dice.chance(0.5) { :a } else { :b }))
     }
   }
@@ -69,6 +124,11 @@ pub fn Puzzle.is_solved(self, marks: [Mark]) -> Bool {
 
 // The position in `furrows` of the one that a team plowed through this plot.
 pub fn Puzzle.furrow_through(self, plot: Int, team: Team) -> Int {
+  require @land.has_soil(plot)
+  claim never panics
+  claim @furrows[result].team == team and @furrows[result].plots.has(plot)
+
+  prove furrows_through(@furrows, plot, team) == 1
   @furrows.find_where(furrow => furrow.team == team and furrow.plots.has(plot))
     else panic("both teams plow every plot of soil")
 }

@@ -3,7 +3,7 @@
 part of plowing
 
 spec fn is_heading(team: Team, heading: Step) -> Bool {
-  heading == team.heading or heading == team.heading.back()
+  heading == team.heading or heading == heading_back(team)
 }
 
 // A pass runs straight from hedge to hedge.
