@@ -51,6 +51,16 @@ pub spec fn forces(furrow: Furrow, marks: [Mark], plot: Int, mark: Mark) -> Bool
   }
 }
 
+// Whether this plot is still blank, though all of the furrow's placements agree on it.
+pub spec fn decides(furrow: Furrow, marks: [Mark], plot: Int) -> Bool {
+  marks[plot] == :blank
+    and (forces(furrow, marks, plot, :sown) or forces(furrow, marks, plot, :bare))
+}
+
+pub spec fn decides_any(furrow: Furrow, marks: [Mark]) -> Bool {
+  any plot in 0..marks.size { decides(furrow, marks, plot) }
+}
+
 // The marks, with each blank that this furrow's list decides filled in.
 pub fn Furrow.deduce(self, marks: [Mark]) -> List<Mark> {
   require @lies_within(marks.size)
@@ -64,9 +74,26 @@ pub fn Furrow.deduce(self, marks: [Mark]) -> List<Mark> {
     if fits(sowing, marks) and obeys(sown_along(self, sowing), @list) { fits(sowing, result) }
   }
 
+  // It leaves out no plot that it decides, so long as the marks can be right.
+  claim every sowing: List<Bool> {
+    if fits(sowing, marks) and obeys(sown_along(self, sowing), @list) {
+      every plot in 0..marks.size {
+        if decides(self, marks, plot) { result[plot] != :blank }
+      }
+    }
+  }
+
   var deduced: List<Mark> = marks
   agreed = agreed_marks(@list, @straighten(marks)) else return deduced
+  prove every plot in 0..marks.size {
+    if decides(self, marks, plot) {
+      any at in 0..@plots.size { @plots[at] == plot and agreed[at] != :blank }
+    }
+  }
+
   for at, plot in @plots {
+    invariant every done in 0..at { agreed[done] == :blank or deduced[@plots[done]] != :blank }
+
     if deduced[plot] == :blank { deduced[plot] = agreed[at] }
   }
 

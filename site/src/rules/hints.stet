@@ -1,4 +1,4 @@
-import ./furrows { forces }
+import ./furrows { decides, decides_any, forces }
 import ./placements { Mark, fits }
 import ./puzzle { Puzzle }
 
@@ -18,6 +18,20 @@ pub fn hint(puzzle: Puzzle, marks: [Mark], selected: Int) -> Hint? {
     }
   }
 
+  // It fills in every plot that its furrow decides, and there's at least one.
+  claim if result is some(:forced(index, hinted)) {
+    blanks(hinted) < blanks(marks) and every plot in 0..marks.size {
+      if decides(puzzle.furrows[index], marks, plot) { hinted[plot] != :blank }
+    }
+  }
+
+  // Unless a mark is wrong, there's such a hint whenever a furrow decides anything.
+  claim every index, furrow in puzzle.furrows {
+    if fits(puzzle.sowing, marks) and decides_any(furrow, marks) {
+      result is some(:forced(chosen, _)) and (index != selected or chosen == selected)
+    }
+  }
+
   // It never leads the player astray, even one who has already made a mistake.
   claim if result is some(:forced(_, hinted)) { fits(puzzle.sowing, hinted) }
 
@@ -32,7 +46,13 @@ pub fn hint(puzzle: Puzzle, marks: [Mark], selected: Int) -> Hint? {
 
   var best: Hint? = none, most_found = 0
   for index, furrow in puzzle.furrows {
+    invariant most_found >= 0 and (most_found > 0) == (best is some(:forced(_, _)))
+    invariant every earlier in 0..index {
+      if decides_any(puzzle.furrows[earlier], marks) { most_found > 0 and earlier != selected }
+    }
+
     deduced = furrow.deduce(marks)
+    proof filling_in_leaves_fewer_blanks(marks, deduced)
     found = blanks(marks) - blanks(deduced)
     if found > 0 and index == selected { return :forced(index, deduced) }
     if found > most_found {
@@ -45,6 +65,14 @@ pub fn hint(puzzle: Puzzle, marks: [Mark], selected: Int) -> Hint? {
 }
 
 fn blanks(marks: [Mark]) -> Int { marks.count(mark => mark == :blank) }
+
+proof fn filling_in_leaves_fewer_blanks(before: [Mark], after: [Mark]) {
+  require after.size == before.size
+  require every plot, mark in before { mark == :blank or after[plot] == mark }
+  claim after == before or blanks(after) < blanks(before)
+
+  if before.size > 0 { filling_in_leaves_fewer_blanks(before[1..], after[1..]) }
+}
 
 pub fn wrong_plots(puzzle: Puzzle, marks: [Mark]) -> List<Int> {
   require marks.size == puzzle.sowing.size
