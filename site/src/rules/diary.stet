@@ -2,7 +2,7 @@
 import json { Json }
 import ./farm { Place, fields }
 import ./generator { Acreage }
-import ./puzzle { Puzzle }
+import ./puzzle { Puzzle, keeps_to_soil }
 import ./work { Work }
 
 pub data Diary { works: Map<Text, Work> = Map(), sprouted: List<Text> = [] }
@@ -10,6 +10,7 @@ Diary is Json
 
 pub fn Diary.work_in(self, place: Place, puzzle: Puzzle) -> Work {
   claim result.marks.size == puzzle.sowing.size and result.starts.size == puzzle.furrows.size
+  claim keeps_to_soil(puzzle.land, result.marks)
 
   if @works.get(place.title()) is some(work) and work.suits(puzzle) { work } else { Work(puzzle) }
 }

@@ -1,8 +1,10 @@
 // Furrows as they lie in a field, and what can be deduced from their lists. A sowing or a list of
 // marks has an entry for each plot of the land.
-import ./placements { Mark, agreed_marks, fits, is_placement, sown_plots }
+import ./placements { Mark, agreed_marks, fits, is_placement, keeps, sown_plots }
 import ./plowing { Team }
 import ./runs { End, matches, matches_from, obeys }
+
+part proofs/furrows
 
 // The plots run from end A to end B, and the list runs from whichever end the oxen set out from.
 pub data Furrow { team: Team, plots: List<Int>, list: List<Int> }
@@ -61,6 +63,11 @@ pub spec fn decides_any(furrow: Furrow, marks: [Mark]) -> Bool {
   any plot in 0..marks.size { decides(furrow, marks, plot) }
 }
 
+// No furrow decides another plot, so going on would take a guess.
+pub spec fn is_stuck(furrows: [Furrow], marks: [Mark]) -> Bool {
+  every furrow in furrows { not decides_any(furrow, marks) }
+}
+
 // The marks, with each blank that this furrow's list decides filled in.
 pub fn Furrow.deduce(self, marks: [Mark]) -> List<Mark> {
   require @lies_within(marks.size)
@@ -100,6 +107,21 @@ pub fn Furrow.deduce(self, marks: [Mark]) -> List<Mark> {
   deduced
 }
 
+// Whatever order the furrows are taken in, a player who makes no mistake has all of these marks by
+// the time that they're stuck.
+pub spec fn is_always_reached(marks: [Mark], furrows: [Furrow]) -> Bool {
+  every sowing: List<Bool> {
+    every last: List<Mark> {
+      if sowing.size == marks.size
+          and solves(sowing, furrows)
+          and fits(sowing, last)
+          and is_stuck(furrows, last) {
+        keeps(last, marks)
+      }
+    }
+  }
+}
+
 // All that follows from the lists alone, when they're taken one furrow at a time.
 pub fn deduce_all(furrows: [Furrow], size: Size) -> List<Mark> {
   require furrows.all(furrow => furrow.lies_within(size))
@@ -108,10 +130,21 @@ pub fn deduce_all(furrows: [Furrow], size: Size) -> List<Mark> {
     if sowing.size == size and solves(sowing, furrows) { fits(sowing, result) }
   }
 
+  claim is_always_reached(result, furrows)
+
   var marks = List.filled(size, Mark.blank)
   loop {
+    invariant is_always_reached(marks, furrows)
+
     before = copy marks
-    for furrow in furrows { marks = furrow.deduce(marks) }
+    for furrow in furrows {
+      invariant is_always_reached(marks, furrows)
+
+      spec known = marks
+      marks = furrow.deduce(marks)
+      proof a_deduction_is_always_reached(furrows, furrow, known, marks)
+    }
+
     if marks == before { return marks }
   }
 }

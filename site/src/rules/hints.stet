@@ -1,6 +1,6 @@
-import ./furrows { decides, decides_any, forces }
-import ./placements { Mark, fits }
-import ./puzzle { Puzzle }
+import ./furrows { decides, decides_any, forces, solves }
+import ./placements { Mark, fits, keeps }
+import ./puzzle { Puzzle, furrows_through, is_all_marked, keeps_to_soil }
 
 // Each case names a furrow by its position in the puzzle.
 pub type Hint = wrong_mark(furrow: Int) | forced(furrow: Int, marks: List<Mark>)
@@ -40,7 +40,17 @@ pub fn hint(puzzle: Puzzle, marks: [Mark], selected: Int) -> Hint? {
     any plot in puzzle.furrows[index].plots { not marks[plot].allows(puzzle.sowing[plot]) }
   }
 
+  // It passes over no mistake, and there's always a next hint until the field is solved.
+  claim if keeps_to_soil(puzzle.land, marks) {
+    (result is some(:wrong_mark(_))) == not fits(puzzle.sowing, marks)
+  }
+
+  claim if keeps_to_soil(puzzle.land, marks) and result is none {
+    is_all_marked(puzzle.land, marks) and solves(marks.map(mark => mark == :sown), puzzle.furrows)
+  }
+
   if wrong_plots(puzzle, marks).first() is some(plot) {
+    prove furrows_through(puzzle.furrows, plot, :east_west) == Int(puzzle.land.has_soil(plot))
     return :wrong_mark(try puzzle.furrows.find_where(furrow => furrow.plots.has(plot)))
   }
 
@@ -67,8 +77,7 @@ pub fn hint(puzzle: Puzzle, marks: [Mark], selected: Int) -> Hint? {
 fn blanks(marks: [Mark]) -> Int { marks.count(mark => mark == :blank) }
 
 proof fn filling_in_leaves_fewer_blanks(before: [Mark], after: [Mark]) {
-  require after.size == before.size
-  require every plot, mark in before { mark == :blank or after[plot] == mark }
+  require keeps(after, before)
   claim after == before or blanks(after) < blanks(before)
 
   if before.size > 0 { filling_in_leaves_fewer_blanks(before[1..], after[1..]) }

@@ -20,6 +20,11 @@ pub spec fn fits(line: [Bool], marks: [Mark]) -> Bool {
   line.size == marks.size and every at in 0..marks.size { marks[at].allows(line[at]) }
 }
 
+// Whether `later` differs from `earlier` only by having some of its blanks filled in.
+pub spec fn keeps(later: [Mark], earlier: [Mark]) -> Bool {
+  later.size == earlier.size and every at, mark in earlier { mark == :blank or later[at] == mark }
+}
+
 // A placement is a way to sow the whole furrow that matches its list and keeps its marks.
 pub spec fn is_placement(line: [Bool], list: [Int], marks: [Mark]) -> Bool {
   fits(line, marks) and obeys(line, list)

@@ -1,8 +1,8 @@
 // A field that's been plowed and sown, and is fair to set as a puzzle.
 import random
-import ./furrows { Furrow, deduce_all, solves, sown_along }
+import ./furrows { Furrow, deduce_all, is_stuck, solves, sown_along }
 import ./land { Land }
-import ./placements { Mark, sown_plots }
+import ./placements { Mark, fits, sown_plots }
 import ./plowing { Team, is_route, longest_route, plow, turn_count }
 import ./runs { End, matches, obeys, reading, run_lengths }
 
@@ -25,6 +25,22 @@ pub type Puzzle {
       }
     }
   }
+  // It never takes a guess. If the marks are right and any soil is blank, a furrow decides a plot.
+  claim every marks: List<Mark> {
+    if fits(@sowing, marks) and is_stuck(@furrows, marks) { is_all_marked(@land, marks) }
+  }
+
+pub spec fn is_all_marked(land: Land, marks: [Mark]) -> Bool {
+  every plot, mark in marks {
+    if land.has_soil(plot) { mark != :blank }
+  }
+}
+
+pub spec fn keeps_to_soil(land: Land, marks: [Mark]) -> Bool {
+  every plot, mark in marks {
+    if mark != :blank { land.has_soil(plot) }
+  }
+}
 
 pub spec fn is_well_plowed(land: Land, furrow: Furrow) -> Bool {
   is_route(land, furrow.team, furrow.plots) and turn_count(land, furrow.team, furrow.plots) <= 2
