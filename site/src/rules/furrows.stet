@@ -131,14 +131,22 @@ pub fn deduce_all(furrows: [Furrow], size: Size) -> List<Mark> {
   }
 
   claim is_always_reached(result, furrows)
+  claim every sowing: List<Bool> {
+    if sowing.size == size and solves(sowing, furrows) { is_stuck(furrows, result) }
+  }
 
   var marks = List.filled(size, Mark.blank)
   loop {
     invariant is_always_reached(marks, furrows)
 
     before = copy marks
-    for furrow in furrows {
-      invariant is_always_reached(marks, furrows)
+    for index, furrow in furrows {
+      invariant is_always_reached(marks, furrows) and keeps(marks, before)
+      invariant every sowing: List<Bool> {
+        if sowing.size == size and solves(sowing, furrows) and marks == before {
+          is_stuck(furrows[..index], before)
+        }
+      }
 
       spec known = marks
       marks = furrow.deduce(marks)

@@ -67,6 +67,14 @@ pub fn Puzzle.of(land: Land, sowing: [Bool], reach: Int, seed: u64) -> Puzzle? {
     every furrow in puzzle.furrows { furrow.plots.size <= longest_route(land, reach) }
   }
 
+  claim if result is none {
+    any marks: List<Mark> {
+      fits(sowing, marks)
+        and is_stuck(survey(land, sowing, reach, seed), marks)
+        and not is_all_marked(land, marks)
+    }
+  }
+
   furrows = survey(land, sowing, reach, seed)
   deduced = deduce_all(furrows, sowing.size)
   for plot, is_soil in land.is_soil {
