@@ -11,12 +11,24 @@ Diary is Json
 pub fn Diary.work_in(self, place: Place, puzzle: Puzzle) -> Work {
   claim result.marks.size == puzzle.sowing.size and result.starts.size == puzzle.furrows.size
   claim keeps_to_soil(puzzle.land, result.marks)
+  claim if @works.get(place.title()) is some(work) and work.suits(puzzle) { result == work }
 
   if @works.get(place.title()) is some(work) and work.suits(puzzle) { work } else { Work(puzzle) }
 }
 
 // A field that has sprouted once stays ticked off, even if it's started over.
 pub fn Diary.record(edit self, place: Place, work: Work, is_solved: Bool) {
+  claim @works.get(place.title()) == work
+  claim @has_sprouted(place) == (is_solved or old @has_sprouted(place))
+
+  // No other field loses its work, or gains or loses a tick.
+  claim every title: Text {
+    if title != place.title() {
+      @works.get(title) == (old @works).get(title)
+        and @sprouted.has(title) == (old @sprouted).has(title)
+    }
+  }
+
   @works[place.title()] = work
   if is_solved and not @has_sprouted(place) { @sprouted.push(place.title()) }
 }

@@ -21,6 +21,17 @@ test "the farm's fields never get easier" {
 
 expect Place.open_country(:croft, 41).title() == "Croft no. 41"
 
+test "no two fields share a title" {
+  var titles = Set.of(fields.map(field => field.name))
+  for acreage in Acreage.all {
+    for seed in 0..65536 {
+      _ = titles.add(Place.open_country(acreage, u16(seed)).title())
+    }
+  }
+
+  expect titles.size == fields.size + 65536 * Acreage.all.size
+}
+
 // A digest of the titles, and of all that gives saved work its meaning under each: the land, the
 // sowing, and the furrows in their order.
 fn fingerprint(places: [Place]) -> Text {

@@ -1,6 +1,6 @@
 import json { Json }
 import ./placements { Mark }
-import ./puzzle { Puzzle }
+import ./puzzle { Puzzle, keeps_to_soil }
 import ./runs { End }
 
 // All that the player has done in one field: a mark for each plot, and for each furrow, the end
@@ -14,6 +14,11 @@ pub fn Work.new(puzzle: Puzzle) -> Work {
 
 // Saved work may have been written by hand, or by a version of the page that had other fields.
 pub fn Work.suits(self, puzzle: Puzzle) -> Bool {
+  claim result
+    == (@marks.size == puzzle.sowing.size
+      and @starts.size == puzzle.furrows.size
+      and keeps_to_soil(puzzle.land, @marks))
+
   if @marks.size != puzzle.sowing.size or @starts.size != puzzle.furrows.size { return false }
   for plot, mark in @marks {
     if mark != :blank and not puzzle.land.is_soil[plot] { return false }
