@@ -1,9 +1,7 @@
-import test_tabs { BrowserTab, css, open_tab }
-import ./playing { drag_over, drawn_field, solve_kitchen_plot, visit_field }
+import test_tabs { css, open_tab }
+import ./playing { drag_over, drawn_field, field_name, solve_kitchen_plot, visit_field }
 
 with test_tabs
-
-fn field_name(tab: BrowserTab) -> Text { tab.texts(css(".masthead h2")).join("") }
 
 test "each field keeps its own work, and an undo doesn't reach into another" {
   tab = open_tab("/")

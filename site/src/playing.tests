@@ -1,27 +1,68 @@
-// Steps and questions that the page tests share. Most of them play the Kitchen Plot:
+// Steps and questions that the page tests share. They work in whichever field the tab shows, and a
+// new tab shows the Kitchen Plot:
 //
 //     #.#.    The east–west furrows are rows 0 and 1, which turns in the east,
 //     ####    and rows 2 and 3, which turns in the west.
 //     #..#    The north–south furrows are columns 0 and 1, which turns in the south,
 //     ###.    and columns 2 and 3, which turns in the north.
-import test_tabs { BrowserTab, css, wait }
+import test_tabs { BrowserTab, css, open_tab, wait }
 import ./draw/geometry { Area, Point }
 import ./draw/signs { whole_scene }
 import ./draw/strip { Strip }
-import ./rules/farm { Place }
+import ./rules/farm { Place, fields }
+import ./rules/furrows { Furrow }
+import ./rules/generator { Acreage }
+import ./rules/puzzle { Puzzle }
 
-pub fn pixel_in(tab: BrowserTab, canvas: Str, area: Area, point: Point) -> Point {
-  box = tab.bounding_box(css(canvas))
-  scale = min(box.width / area.width, box.height / area.height)
-  Point(
-    box.width / 2.0 + (point.x - area.middle().x) * scale,
-    box.height / 2.0 + (point.y - area.middle().y) * scale,
-  )
+// The fields that a new player can choose among.
+pub fn first_places() -> List<Place> {
+  List.filled_by(fields.size, index => Place.farm(index))
+    + Acreage.all.map(acreage => Place.open_country(acreage, 1))
 }
 
-pub fn field_pixel(tab: BrowserTab, column: Int, row: Int) -> Point {
-  scene = whole_scene(Place.farm(0).puzzle())
-  pixel_in(tab, "#field", scene, Point(F64(column) + 0.5, F64(row) + 0.5))
+pub fn field_name(tab: BrowserTab) -> Text { tab.texts(css(".masthead h2")).join("") }
+
+pub fn shown_puzzle(tab: BrowserTab) -> Puzzle {
+  title = field_name(tab)
+  place = first_places().first_where(place => place.title() == title) else panic("unknown field")
+  place.puzzle()
+}
+
+fn shown_furrow(tab: BrowserTab) -> Furrow {
+  pressed = tab.bounding_box(css(".sign[aria-pressed=true]"))
+  index =
+    tab.bounding_boxes(css(".sign")).find_where(box => box == pressed) else panic("it's a sign")
+  shown_puzzle(tab).furrows[index]
+}
+
+// Where a canvas has its origin, and how many pixels it gives a plot.
+data Frame { origin: Point, scale: F64 }
+
+fn Frame.new(tab: BrowserTab, canvas: Str, area: Area) -> Frame {
+  box = tab.bounding_box(css(canvas))
+  scale = min(box.width / area.width, box.height / area.height)
+  middle = Point(box.width / 2.0, box.height / 2.0)
+  Frame { origin: middle.plus(-area.middle().x * scale, -area.middle().y * scale), scale }
+}
+
+fn Frame.pixel(self, column: Int, row: Int, within: Point = Point(0.5, 0.5)) -> Point {
+  @origin.plus((F64(column) + within.x) * @scale, (F64(row) + within.y) * @scale)
+}
+
+fn field_frame(tab: BrowserTab) -> Frame { Frame(tab, "#field", whole_scene(shown_puzzle(tab))) }
+
+fn strip_frame(tab: BrowserTab) -> Frame {
+  strip = Strip(shown_puzzle(tab).land, shown_furrow(tab), tab.bounding_box(css("#strip")).width)
+  Frame(tab, "#strip", strip.area())
+}
+
+pub fn field_pixel(
+  tab: BrowserTab,
+  column: Int,
+  row: Int,
+  within: Point = Point(0.5, 0.5),
+) -> Point {
+  field_frame(tab).pixel(column, row, within: within)
 }
 
 pub fn point_at_plot(tab: BrowserTab, column: Int, row: Int) {
@@ -39,14 +80,21 @@ pub fn drag_over(tab: BrowserTab, plots: [(Int, Int)]) {
   tab.pointer_up()
 }
 
-// Reads the marks back from the canvas's pixels, with a space between rows.
+// Reads the marks back from the canvas's pixels, with a space between rows. A ~ has neither a mark
+// nor soil.
 pub fn drawn_field(tab: BrowserTab) -> Text {
   wait(50ms)
-  rows = List.filled_by(4, row => {
-    List.filled_by(4, column => drawn_mark(tab, "#field", field_pixel(tab, column, row))).join("")
+  (land, frame) = (shown_puzzle(tab).land, field_frame(tab))
+  rows = List.filled_by(land.height(), row => {
+    List.filled_by(land.width, column => drawn_plot(tab, frame.pixel(column, row))).join("")
   })
 
   rows.join(" ")
+}
+
+fn drawn_plot(tab: BrowserTab, pixel: Point) -> Text {
+  mark = drawn_mark(tab, "#field", pixel)
+  if mark == "." and hex_at(tab, "#scenery", pixel) != "#3f2a1b" { "~" } else { mark }
 }
 
 fn drawn_mark(tab: BrowserTab, canvas: Str, pixel: Point) -> Text {
@@ -62,9 +110,7 @@ pub fn selected_sign(tab: BrowserTab) -> Text {
 }
 
 pub fn strip_pixel(tab: BrowserTab, at: Int, within: Point = Point(0.5, 0.5)) -> Point {
-  puzzle = Place.farm(0).puzzle()
-  area = Strip(puzzle.land, puzzle.furrows[0], tab.bounding_box(css("#strip")).width).area()
-  pixel_in(tab, "#strip", area, within.plus(F64(at), 0.0))
+  strip_frame(tab).pixel(at, 0, within: within)
 }
 
 pub fn drag_along_strip(tab: BrowserTab, from: Int, to: Int) {
@@ -77,16 +123,18 @@ pub fn drag_along_strip(tab: BrowserTab, from: Int, to: Int) {
 
 pub fn drawn_strip(tab: BrowserTab) -> Text {
   wait(50ms)
-  List.filled_by(8, at => drawn_mark(tab, "#strip", strip_pixel(tab, at))).join("")
+  (length, frame) = (shown_furrow(tab).plots.size, strip_frame(tab))
+  List.filled_by(length, at => drawn_mark(tab, "#strip", frame.pixel(at, 0))).join("")
 }
 
 // The plots that an east–west furrow's two rulers cover, unless they've faded from red to gray.
 pub fn drawn_rulers(tab: BrowserTab) -> List<Text> {
   wait(50ms)
+  (length, frame) = (shown_furrow(tab).plots.size, strip_frame(tab))
   [1.41, 1.86].map(y => {
     List
-      .filled_by(8, at => {
-        pixel = strip_pixel(tab, at, within: Point(0.25, y))
+      .filled_by(length, at => {
+        pixel = frame.pixel(at, 0, within: Point(0.25, y))
         color = tab.color_at(css("#strip"), pixel.x, pixel.y)
         if color.r > 2 * color.g { "#" } else { "." }
       })
@@ -97,10 +145,12 @@ pub fn drawn_rulers(tab: BrowserTab) -> List<Text> {
 // The column and row of each plot that has a hint's ring.
 pub fn drawn_rings(tab: BrowserTab) -> List<(Int, Int)> {
   wait(50ms)
-  List.filled_by(16, plot => (Int(plot % 4), Int(plot / 4))).filter(((column, row)) => {
-    rim = field_pixel(tab, column, row).toward(field_pixel(tab, column + 1, row), 0.38)
-    hex_at(tab, "#field", rim) == "#7dffc0"
-  })
+  (land, frame) = (shown_puzzle(tab).land, field_frame(tab))
+  List
+    .filled_by(land.size(), plot => (land.column(plot), land.row(plot)))
+    .filter(((column, row)) => {
+      hex_at(tab, "#field", frame.pixel(column, row, within: Point(0.88, 0.5))) == "#7dffc0"
+    })
 }
 
 pub fn hex_at(tab: BrowserTab, canvas: Str, pixel: Point) -> Text {
@@ -117,4 +167,10 @@ pub fn solve_kitchen_plot(tab: BrowserTab) {
 pub fn visit_field(tab: BrowserTab, name: Str) {
   tab.click("Fields")
   tab.click(name)
+}
+
+pub fn open_field(name: Str) -> BrowserTab {
+  tab = open_tab("/")
+  visit_field(tab, name)
+  tab
 }

@@ -1,5 +1,6 @@
 import test_tabs { css, open_blank_tab, open_tab }
-import ./playing { drag_over, drawn_field, field_pixel, point_at_plot, strip_pixel }
+import ./draw/geometry { Point }
+import ./playing { drag_over, drawn_field, field_pixel, open_field, point_at_plot, strip_pixel }
 
 with test_tabs
 
@@ -65,4 +66,44 @@ test "a second finger neither joins a stroke nor ends it" {
   tab.finger_move(css("#field"), to.x, to.y)
   tab.finger_up()
   expect drawn_field(tab) == "##.. .... .... ...."
+}
+
+test "a drag over a hedge that runs in sows the soil on both sides, and that's saved" {
+  tab = open_field("The Horseshoe")
+  drag_over(tab, [(1, 1), (6, 1), (6, 5)])
+  tab.reload()
+  expect drawn_field(tab) == "...~... .##~### ...~..# ......# ......# ......#"
+}
+
+test "a drag over a pond marks just its banks" {
+  tab = open_field("Dewpond Field")
+  drag_over(tab, [(2, 3), (5, 3)])
+  tab.click("Cross off")
+  drag_over(tab, [(4, 6), (4, 2)])
+  expect drawn_field(tab)
+    == "........ ........ ....x... ..#~~#.. ...~~... ....x... ....x... ........"
+}
+
+test "a press where there's no soil begins no stroke, and leaves the cursor where it was" {
+  tab = open_field("Hungry Hill")
+  for start in [(4, 4), (2, 1), (7, 8)] { drag_over(tab, [start, (6, 6)]) }
+  expect tab.is_disabled("Undo")
+  expect tab.texts(css(".pasture p")) == ["Row 1, column 4: blank"]
+}
+
+test "a click in any corner of a plot finds it, on a wide screen and on a phone" {
+  tab = open_field("Hare's Form")
+  tab.resize(each(1280, 360), 740)
+  for (column, row, within) in [
+    (2, 0, Point(0.1, 0.1)),
+    (4, 4, Point(0.1, 0.9)),
+    (0, 5, Point(0.9, 0.1)),
+    (9, 8, Point(0.9, 0.9)),
+  ] {
+    pixel = field_pixel(tab, column, row, within: within)
+    tab.point_at(css("#field"), pixel.x, pixel.y)
+    tab.pointer_down()
+    tab.pointer_up()
+    expect tab.texts(css(".pasture p")) == ["Row {row + 1}, column {column + 1}: sown"]
+  }
 }
