@@ -1,5 +1,5 @@
 import test_tabs { css, open_tab }
-import ./playing { drag_over, drawn_field, drawn_rings, selected_sign }
+import ./playing { drag_over, drawn_field, drawn_rings, open_field, selected_sign }
 
 with test_tabs
 
@@ -46,4 +46,14 @@ test "a hint is about the selected furrow, if that has anything to give" {
   expect drawn_field(tab) == ".... .... .... ##.."
   expect tab.texts(css(".advice"))
     == ["The list 5 1 fits 3 ways from A and 3 ways from B. They all agree on the 2 ringed plots."]
+}
+
+test "a hint in open country follows its furrow around two turns" {
+  tab = open_field("Croft no. 1")
+  tab.click("Hint")
+
+  // From A the furrow is ##.#########, and from B it's #########.##.
+  expect drawn_field(tab) == "~~##~~ ###.~~ ###.## ...... ~..... ~....."
+  expect drawn_rings(tab)
+    == [(2, 0), (3, 0), (0, 1), (1, 1), (2, 1), (0, 2), (1, 2), (2, 2), (4, 2), (5, 2)]
 }

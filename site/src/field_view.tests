@@ -1,5 +1,13 @@
+import json
 import test_tabs { css, open_tab, wait }
-import ./playing { drag_over, field_pixel, hex_at, point_at_plot, selected_sign }
+import ./draw/geometry { Point }
+import ./playing {
+  drag_over, drawn_field, field_pixel, first_places, hex_at, open_field, point_at_plot,
+  selected_sign,
+}
+import ./rules/diary { Diary }
+import ./rules/helpers { map_of }
+import ./rules/work { Work }
 
 with test_tabs
 
@@ -44,4 +52,51 @@ test "an ox takes the place of the letter at the end that's been noted" {
   })
 
   expect rows_with_an_ox == [1]
+}
+
+test "every field draws its marks where its map has them, and sprouts when the last is sown" {
+  set_time_limit(120s)
+  place = each(first_places())
+  puzzle = place.puzzle()
+  last = puzzle.sowing.find_last_where(is_sown => is_sown) else panic("something is sown")
+  var work = Work(puzzle), diary = Diary {}
+  for plot in puzzle.land.plots() {
+    if plot != last {
+      work.marks[plot] = if puzzle.sowing[plot] { :sown } else { :bare }
+    }
+  }
+
+  diary.record(place, work, false)
+  tab = open_field(place.title())
+  tab.store(:local, "diary", json.encode(diary))
+  crossed_off = map_of(puzzle).replace(".", "x")
+  (before, after) = crossed_off.cut_last('#')
+  expect drawn_field(tab) == "{before}.{after else ""}"
+  expect tab.count(css(".sign.open")) == 2
+  drag_over(tab, [(puzzle.land.column(last), puzzle.land.row(last))])
+  expect tab.is_visible("{place.title()} has sprouted!")
+}
+
+test "a hollow with soil all around is a pond, and one that's open to the pasture isn't" {
+  (name, column, row, is_pond) = each(
+    ("Dewpond Field", 3, 3, true),
+    ("Hungry Hill", 4, 4, true),
+    ("Sweetheart Leys", 4, 1, false),
+  )
+
+  tab = open_field(name)
+  wait(50ms)
+  middle = field_pixel(tab, column, row, within: Point(1.0, 1.0))
+  expect (hex_at(tab, "#scenery", middle) == "#6fb1c4") == is_pond
+}
+
+test "the sign of a furrow behind a pond stands on its own side, in line with its passes" {
+  (label, column, row) =
+    each(("East–west furrow: 3 2, open", 11, 5), ("North–south furrow: 2 5, open", 5, 11))
+
+  tab = open_field("Hungry Hill")
+  pixel = field_pixel(tab, column, row, within: Point(0.0, 0.0))
+  (field, sign) = (tab.bounding_box(css("#field")), tab.bounding_box(label))
+  expect sign.x < field.x + pixel.x < sign.x + sign.width
+  expect sign.y < field.y + pixel.y < sign.y + sign.height
 }

@@ -1,5 +1,5 @@
 import test_tabs { BrowserTab, css, open_tab }
-import ./playing { drawn_field, point_at_plot, selected_sign, solve_kitchen_plot }
+import ./playing { drawn_field, open_field, point_at_plot, selected_sign, solve_kitchen_plot }
 
 with test_tabs
 
@@ -47,4 +47,11 @@ test "no key makes a move in a field that has sprouted" {
   solve_kitchen_plot(tab)
   press_all(tab, "x s h a ctrl+z")
   expect drawn_field(tab) == "#... #### #..# ###."
+}
+
+test "the arrows leap a pond, and stop at a hedge that has no soil beyond it" {
+  tab = open_field("Hungry Hill")
+  press_all(tab, "left s down down down down x right s up left down x")
+  expect drawn_field(tab).words().list()[..7].join(" ")
+    == "~~~#...... ~~~....... .......... .......... ...x~~#... ....~~.... .....x...."
 }

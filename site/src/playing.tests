@@ -142,6 +142,15 @@ pub fn drawn_rulers(tab: BrowserTab) -> List<Text> {
   })
 }
 
+// The positions in the strip that have a sprig of hedge just before them.
+pub fn drawn_sprigs(tab: BrowserTab) -> List<Int> {
+  wait(50ms)
+  (length, frame) = (shown_furrow(tab).plots.size, strip_frame(tab))
+  List.filled_by(length, at => Int(at)).filter(at => {
+    hex_at(tab, "#strip", frame.pixel(at, 0, within: Point(0.0, 1.06))) == "#437230"
+  })
+}
+
 // The column and row of each plot that has a hint's ring.
 pub fn drawn_rings(tab: BrowserTab) -> List<(Int, Int)> {
   wait(50ms)

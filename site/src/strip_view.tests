@@ -1,7 +1,7 @@
-import test_tabs { css, open_tab, wait }
-import ./draw/geometry { Point }
+import test_tabs { css, open_tab }
 import ./playing {
-  drag_along_strip, drag_over, drawn_field, drawn_rulers, drawn_strip, hex_at, strip_pixel,
+  drag_along_strip, drag_over, drawn_field, drawn_rulers, drawn_sprigs, drawn_strip, hex_at,
+  open_field, strip_pixel,
 }
 
 with test_tabs
@@ -50,10 +50,40 @@ test "the rulers lay the list out from each end, and a noted start fades the oth
 
 test "a sprig of hedge stands in the strip where the furrow turns" {
   tab = open_tab("/")
-  wait(50ms)
-  sprigs = [1, 2, 3, 4, 5, 6, 7].filter(at => {
-    hex_at(tab, "#strip", strip_pixel(tab, at, within: Point(0.0, 1.06))) == "#437230"
-  })
+  expect drawn_sprigs(tab) == [4]
+}
 
-  expect sprigs == [4]
+test "a furrow beside a pond is straightened through both of its turns" {
+  // It goes west along row 2, east along row 3 as far as the pond, and back along row 4.
+  tab = open_field("Dewpond Field")
+  drag_over(tab, [(7, 2)])
+  expect tab.is_visible("14 plots, 2 turns")
+  drag_along_strip(tab, 7, 12)
+  expect drawn_strip(tab) == "#......######."
+  expect drawn_field(tab)
+    == "........ ........ #......# ###~~... .##~~... ........ ........ ........"
+  expect drawn_sprigs(tab) == [8, 11]
+}
+
+test "the longest furrow can be marked at both ends, and has its list drawn to scale" {
+  // It goes west along row 2, and back along row 3.
+  tab = open_field("Hare's Form")
+  tab.click("East–west furrow: 1 1 4 2 1, open")
+  expect drawn_rulers(tab) == ["#.#.####.##.#.......", ".......#.##.####.#.#"]
+  drag_along_strip(tab, 1, -1)
+  tab.click("Cross off")
+  drag_along_strip(tab, 17, 20)
+  expect drawn_strip(tab) == "##...............xxx"
+  expect drawn_field(tab).words().list()[1..5].join(" ")
+    == "~~......~~ ........## .......xxx ~~~~......"
+}
+
+test "the strip follows the selection from a long furrow to one of three plots" {
+  tab = open_field("Goose Acre")
+  tab.click("East–west furrow: 1 1, open")
+  drag_along_strip(tab, 2, 2)
+  expect tab.is_visible("3 plots, no turns")
+  expect drawn_strip(tab) == "..#"
+  expect drawn_sprigs(tab) == []
+  expect drawn_field(tab) == "~.... ~.... ..... ..... ..#~~"
 }
