@@ -25,8 +25,13 @@ pub var tool = Mark.sown
 pub live work = @diary.work_in(@place, @puzzle)
 var stroke: Stroke? = none
 
-// These are the marks to draw, which include a stroke that's still under way.
-pub live marks = @stroke?.applied_to(@work.marks) else @work.marks
+// These are the marks to draw, which include a stroke that's still under way. Another tab may solve
+// the field meanwhile, and then the stroke counts for nothing.
+pub live marks = if @stroke is some(stroke) and not @is_solved {
+  stroke.applied_to(@work.marks)
+} else {
+  @work.marks
+}
 
 pub live is_solved = @puzzle.is_solved(@work.marks)
 

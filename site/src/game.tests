@@ -1,5 +1,5 @@
 import test_tabs { css, open_tab }
-import ./playing { drag_over, drawn_field }
+import ./playing { drag_over, drawn_field, point_at_plot, solve_kitchen_plot }
 
 with test_tabs
 
@@ -59,4 +59,25 @@ test "one tab can't undo over another's work" {
   expect not first.is_disabled("Undo")
   drag_over(second, [(3, 3)])
   expect first.is_disabled("Undo")
+}
+
+test "a stroke that's under way keeps what another tab marks meanwhile" {
+  (first, second) = (open_tab("/"), open_tab("/"))
+  point_at_plot(first, 0, 0)
+  first.pointer_down()
+  drag_over(second, [(3, 3)])
+  point_at_plot(first, 2, 0)
+  first.pointer_up()
+  expect drawn_field(second) == "###. .... .... ...#"
+}
+
+test "a stroke that's under way doesn't spoil a field that another tab solves" {
+  (first, second) = (open_tab("/"), open_tab("/"))
+  point_at_plot(first, 1, 0)
+  first.pointer_down()
+  solve_kitchen_plot(second)
+  expect first.is_visible("Kitchen Plot has sprouted!")
+  first.pointer_up()
+  expect second.is_visible("Kitchen Plot has sprouted!")
+  expect first.count(css(".sign.matched")) == 4
 }
