@@ -57,3 +57,15 @@ test "a hint in open country follows its furrow around two turns" {
   expect drawn_rings(tab)
     == [(2, 0), (3, 0), (0, 1), (1, 1), (2, 1), (0, 2), (1, 2), (2, 2), (4, 2), (5, 2)]
 }
+
+test "a wrong cross is a mistake too, and rubbing out takes every wrong mark but no right one" {
+  tab = open_field("Goose Acre")
+  drag_over(tab, [(0, 4), (2, 4)])
+  tab.click("Cross off")
+  drag_over(tab, [(2, 0), (3, 0)])
+  tab.click("Hint")
+  expect selected_sign(tab) == "2 3"
+  expect drawn_field(tab) == "~.xx. ~.... ..... ..... ###~~"
+  tab.click("Rub out wrong marks")
+  expect drawn_field(tab) == "~.x.. ~.... ..... ..... #.#~~"
+}
