@@ -137,11 +137,11 @@ pub fn deduce_all(furrows: [Furrow], size: Size) -> List<Mark> {
 
   var marks = List.filled(size, Mark.blank)
   loop {
-    invariant is_always_reached(marks, furrows)
-
     before = copy marks
     for index, furrow in furrows {
       invariant is_always_reached(marks, furrows) and keeps(marks, before)
+
+      // Marks are only added, so if the round has changed nothing, no furrow in it had any to give.
       invariant every sowing: List<Bool> {
         if sowing.size == size and solves(sowing, furrows) and marks == before {
           is_stuck(furrows[..index], before)

@@ -87,6 +87,8 @@ pub fn plow(land: Land, team: Team, reach: Int) -> List<List<Int>> {
 
     if plowed.has(plot) { continue }
     pass = land.pass_from(plot, team.heading)
+
+    // It starts at a hedge, since any soil behind it would have been plowed, and this plot with it.
     prove is_pass(land, team.heading, pass)
     proof a_pass_is_a_route(land, team, team.heading, pass, plowed)
     var choices: List<List<Int>> = [
@@ -120,8 +122,6 @@ pub fn turns(land: Land, team: Team, route: [Int]) -> List<Int> {
 
   var found = List<Int>()
   for at in 1..route.size {
-    invariant if is_route(land, team, route) { found.size == turn_count(land, team, route[..at]) }
-
     if land.neighbor(route[at - 1], team.over) == route[at] { found.push(at) }
   }
 

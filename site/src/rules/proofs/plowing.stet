@@ -31,23 +31,6 @@ spec fn is_plowed_by_passes(land: Land, team: Team, plowed: Set<Int>) -> Bool {
   }
 }
 
-proof fn along_a_pass(
-  land: Land,
-  team: Team,
-  heading: Step,
-  pass: [Int],
-  plowed: Set<Int>,
-  at: Int,
-) {
-  require is_heading(team, heading) and is_pass(land, heading, pass) and 0 <= at < pass.size
-  require is_plowed_by_passes(land, team, plowed)
-  claim land.has_soil(pass[at]) and plowed.has(pass[at]) == plowed.has(pass[0])
-  claim land.column(pass[at]) == land.column(pass[0]) + at * heading.east
-  claim land.row(pass[at]) == land.row(pass[0]) + at * heading.south
-
-  if at > 0 { along_a_pass(land, team, heading, pass, plowed, at - 1) }
-}
-
 proof fn a_pass_is_a_route(land: Land, team: Team, heading: Step, pass: [Int], plowed: Set<Int>) {
   require is_heading(team, heading) and is_pass(land, heading, pass)
   require is_plowed_by_passes(land, team, plowed)
@@ -63,7 +46,5 @@ proof fn a_pass_is_a_route(land: Land, team: Team, heading: Step, pass: [Int], p
       and plowed.has(pass[at]) == plowed.has(pass[0])
       and land.column(pass[at]) == land.column(pass[0]) + at * heading.east
       and land.row(pass[at]) == land.row(pass[0]) + at * heading.south
-  } by {
-    along_a_pass(land, team, heading, pass, plowed, at)
   }
 }
