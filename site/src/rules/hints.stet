@@ -35,6 +35,11 @@ pub fn hint(puzzle: Puzzle, marks: [Mark], selected: Int) -> Hint? {
   // It never leads the player astray, even one who has already made a mistake.
   claim if result is some(:forced(_, hinted)) { fits(puzzle.sowing, hinted) }
 
+  // Saved work is set aside if it has a mark beyond the hedge, so a hint mustn't make one.
+  claim if result is some(:forced(_, hinted)) and keeps_to_soil(puzzle.land, marks) {
+    keeps_to_soil(puzzle.land, hinted)
+  }
+
   // It never blames a furrow whose marks are all right.
   claim if result is some(:wrong_mark(index)) {
     any plot in puzzle.furrows[index].plots { not marks[plot].allows(puzzle.sowing[plot]) }
