@@ -25,7 +25,8 @@ one has only been tried in Chromium.
   marks. That's the only use that a hint makes of the answer.
 - A team turns only where the hedge runs along both passes, and at most twice in a furrow. No furrow
   is more than twice as long as its field is wide, so a few don't turn at all.
-- A field that has sprouted takes no more marks until you undo or start over.
+- A field that has sprouted takes no more marks until you undo or start over, even from a stroke that
+  was under way when another tab solved it.
 
 ## The rules, and how they're checked
 
@@ -33,23 +34,46 @@ The rules are in `site/src/rules`, which has no vars or views. These are proved 
 
 - **A field counts as solved just when every furrow's sown runs match its list exactly,** from one end
   or the other, with a gap between runs (`runs`, `puzzle`).
-- **A hint marks a plot only if it's blank and all of a furrow's placements agree on it,** from both
-  ends (`hints`). The search finds every placement and nothing else (`placements`).
-- **A hint never gives a wrong mark,** and never blames a furrow whose marks are all right (`hints`).
-- **Every puzzle has exactly one solution** (`puzzle`). A field that would need a guess is refused.
-- A furrow counts as matched just when its runs match its list, and as impossible only if no
+- **A hint marks just the blank plots on which all of its furrow's placements agree,** from both ends,
+  and there's at least one. It uses the selected furrow if that decides anything (`hints`). The search
+  finds every placement and nothing else (`placements`).
+- **A hint never gives a wrong mark.** If a mark is already wrong, it marks nothing, and names a furrow
+  that has one (`hints`).
+- **There's always a next hint until the field is solved,** whatever has been marked on its soil, and
+  in whatever order (`hints`, `puzzle`).
+- **Every puzzle has exactly one solution.** A field is refused just when a solver who takes one furrow
+  at a time would have to guess (`puzzle`).
+- **Each team plows every plot of soil once, and nothing else.** A furrow is unbroken, and turns only
+  where a hedge runs along both passes, at most twice (`plowing`, `puzzle`).
+- In open country, no furrow is more than twice as long as its field is wide, and no field takes more
+  effort than its size allows (`generator`).
+- A furrow counts as matched just when its runs match its list, and as impossible just when no
   placement is left (`furrows`).
-- A stroke changes no plot but those that it was given (`stroke`).
+- A stroke marks each plot that it's given, if that's blank or marked as its first plot was, and changes
+  no other. A click always changes its plot (`stroke`).
+- Recording one field's work keeps it, and leaves every other title's alone. Work is read back just
+  when it has the field's size and no mark beyond the hedge (`diary`, `work`).
+
+The proofs stop in two places. They're about calls that return, so they don't show that a search ends
+or that nothing panics, except that looking up a furrow through a plot of soil never does. And they
+don't cover what the page passes to the rules, or what it does with their answers.
+
+These are checked at run time, on every call: that a plot whose furrow is looked up has soil, and that
+the marks given to a hint, or judged as a solution, have the field's size.
 
 These are only tested:
 
-- Each team plows every plot once, in unbroken furrows that turn only at a hedge.
-- None of the twelve fields is refused, and the generator finds a field. It's tried on 25 seeds of
-  each size.
-- There's always a next hint, so that hints alone finish those fields.
+- Each title keeps its puzzle. That's checked for the twelve fields, and for 63 of each size in open
+  country, including the first 60. No two fields share a title.
+- None of the twelve fields is refused, none has a furrow over twice its width, and they never get
+  easier.
+- The generator finds a field, whose lists fit their signs. At least three lists in four have a
+  direction to deduce, and a furrow's position doesn't give that away.
+- How effort is measured, and the limit for each size.
 - All that the page does and draws: dragging and interrupted touches, keys, undo, saving, two tabs,
   the signs, the strip, a hint's words and counts, and the sprouting. The page tests read the marks
-  back from the canvases' pixels.
+  back from the canvases' pixels, in all twelve fields and the first of each size in open country.
+  They drag over ponds and hedges, and along strips of 3 to 20 plots.
 
 ## The code
 
@@ -57,7 +81,8 @@ These are only tested:
 state, and the other files in `site/src` are the views, their words and their keys.
 
 Saved work is found by its field's title. So if you change a map or the generator, give the field a new
-title, or old marks may appear on the new puzzle.
+title, or old marks may appear on the new puzzle. The fingerprints in `rules/farm.tests` are there to
+catch that.
 
 The page uses Stet's look, icons, dialog, tooltips, shortcuts and extra/undo. It leaves out toasts,
 because a hint's explanation has to stay while it's studied, and tabs, because choosing a team redraws
