@@ -87,3 +87,12 @@ test "the strip follows the selection from a long furrow to one of three plots" 
   expect drawn_sprigs(tab) == []
   expect drawn_field(tab) == "~.... ~.... ..... ..... ..#~~"
 }
+
+test "the strip's plots are drawn where a click finds them, after the window gets shorter" {
+  tab = open_tab("/")
+  drag_along_strip(tab, 6, 7)
+  tab.hover("Fields")  // A pointer that left the strip later would have it drawn again.
+  expect drawn_strip(tab) == "......##"
+  tab.resize(1280, 560)
+  expect drawn_strip(tab) == "......##"
+}
