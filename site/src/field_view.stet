@@ -6,13 +6,13 @@ import ./draw/pen { Pen }
 import ./draw/scenery { draw_scenery }
 import ./draw/signs { number_size, sign_for, whole_scene }
 import ./game
-import ./plot_canvas { PlotCanvas }
+import ./plot_canvas { Pixels, PlotCanvas }
 import ./rules/furrows { Furrow, standing }
 import ./selection
 import ./sprouting
 import ./words { describe_plot, spell_list, team_name }
 
-var pixels_wide = 0.0
+var pixels = Pixels {}
 live scene = whole_scene(game.puzzle)
 
 live focus = Focus {
@@ -23,7 +23,7 @@ live focus = Focus {
 }
 
 task paint_scenery {
-  restart on game.puzzle, @pixels_wide
+  restart on game.puzzle, @pixels
 
   await next_draw()
   pen = Pen.fitted(document.element("canvas#scenery"), @scene) else return
@@ -31,7 +31,7 @@ task paint_scenery {
 }
 
 task paint_field {
-  restart on game.puzzle, game.marks, game.work.starts, @focus, sprouting.current, @pixels_wide
+  restart on game.puzzle, game.marks, game.work.starts, @focus, sprouting.current, @pixels
 
   await next_draw()
   pen = Pen.fitted(document.element("canvas#field"), @scene) else return
@@ -60,7 +60,7 @@ pub view FieldView() {
         aria-label="The field"
         area={@scene}
         plots={game.puzzle.land.rows()}
-        on.resize={@pixels_wide = value}
+        on.resize={@pixels = value}
       />
       for index, furrow in game.puzzle.furrows key index {
         <SignBoard furrow={furrow} index={index}/>

@@ -4,11 +4,12 @@ import ./draw/geometry { Area, Point }
 import ./game
 import ./selection
 
+pub data Pixels { width: F64 = 0.0, height: F64 = 0.0 }
 data Drag { pointer: Int, last: Point }
 
 // `area` is what the canvas shows. `plots` has a row for each unit down from the origin, and gives
-// the plot that's drawn in each unit of that row. `on.resize` is sent the width in pixels.
-pub view PlotCanvas(area: Area, plots: [List<Int?>], on.resize: F64, ...canvas) {
+// the plot that's drawn in each unit of that row. `on.resize` is sent the size in pixels.
+pub view PlotCanvas(area: Area, plots: [List<Int?>], on.resize: Pixels, ...canvas) {
   var drag: Drag? = none
 
   fn point_of(event: PointerEvent) -> Point {
@@ -51,7 +52,7 @@ pub view PlotCanvas(area: Area, plots: [List<Int?>], on.resize: F64, ...canvas) 
   <canvas
     class="plots"
     role="img"
-    on.mount={ResizeObserver(_ => on.resize(F64(element.client_width))).observe(element)}
+    on.mount={ResizeObserver(_ => on.resize(size_of(element))).observe(element)}
     on.pointerdown={press(event)}
     on.pointermove={move(event)}
     on.pointerleave={selection.hover(none)}
@@ -61,4 +62,8 @@ pub view PlotCanvas(area: Area, plots: [List<Int?>], on.resize: F64, ...canvas) 
     on.contextmenu.prevent={}
     ...
   ></canvas>
+}
+
+fn size_of(canvas: HTMLCanvasElement) -> Pixels {
+  Pixels { width: F64(canvas.client_width), height: F64(canvas.client_height) }
 }

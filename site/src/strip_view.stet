@@ -4,14 +4,14 @@ import ./advice
 import ./draw/pen { Pen }
 import ./draw/strip { Strip }
 import ./game
-import ./plot_canvas { PlotCanvas }
+import ./plot_canvas { Pixels, PlotCanvas }
 import ./rules/runs { End }
 import ./selection
 import ./sprouting
 import ./words { describe_furrow, spell_marks, team_name }
 
-var pixels_wide = 0.0
-live straightened = Strip(game.puzzle.land, selection.furrow, @pixels_wide)
+var pixels = Pixels {}
+live straightened = Strip(game.puzzle.land, selection.furrow, @pixels.width)
 live marks = selection.furrow.straighten(game.marks)
 
 // This is the player's own note until the field is solved, and after that it's the truth.
@@ -29,7 +29,7 @@ pub view StripView() {
       selection.pointed,
       advice.ringed,
       sprouting.current,
-      @pixels_wide
+      @pixels
 
     await next_draw()
     pen = Pen.fitted(document.element("canvas#strip"), @straightened.area()) else return
@@ -58,7 +58,7 @@ pub view StripView() {
         aria-label="From A to B: {spell_marks(@marks)}"
         area={@straightened.area()}
         plots={[selection.furrow.plots.map(plot => some(plot))]}
-        on.resize={@pixels_wide = value}
+        on.resize={@pixels = value}
       />
     </div>
   </section>
