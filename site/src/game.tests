@@ -1,4 +1,5 @@
-import test_tabs { css, open_tab }
+import json
+import test_tabs { BrowserTab, css, open_tab }
 import ./playing { drag_over, drawn_field, point_at_plot, solve_kitchen_plot }
 
 with test_tabs
@@ -80,4 +81,23 @@ test "a stroke that's under way doesn't spoil a field that another tab solves" {
   first.pointer_up()
   expect second.is_visible("Kitchen Plot has sprouted!")
   expect first.count(css(".sign.matched")) == 4
+}
+
+// Another tab sows three plots of the last row, and notes that furrow's start. This one doesn't
+// hear of it, as when it's frozen in the background.
+fn miss_another_tabs_work(tab: BrowserTab) {
+  var kept = json.decode<Diary>(tab.stored(:local, "diary") else panic("a move has been saved"))
+  edit other = kept.works["Kitchen Plot"]
+  other.marks[12..15].fill(:sown)
+  other.starts[1] = :b
+  tab.store(:local, "diary", json.encode(kept), is_heard: false)
+}
+
+test "a tab that missed another's save doesn't erase it with its next click" {
+  tab = open_tab("/")
+  drag_over(tab, [(0, 0)])
+  miss_another_tabs_work(tab)
+  drag_over(tab, [(2, 0)])
+  tab.reload()
+  expect drawn_field(tab) == "#.#. .... .... ###."
 }
