@@ -1,6 +1,6 @@
 import json
 import test_tabs { BrowserTab, css, open_tab }
-import ./playing { drag_over, drawn_field, point_at_plot, solve_kitchen_plot }
+import ./playing { drag_along_strip, drag_over, drawn_field, point_at_plot, solve_kitchen_plot }
 
 with test_tabs
 
@@ -100,4 +100,65 @@ test "a tab that missed another's save doesn't erase it with its next click" {
   drag_over(tab, [(2, 0)])
   tab.reload()
   expect drawn_field(tab) == "#.#. .... .... ###."
+}
+
+// Each way to change a field's work, and the first furrow's marks after it.
+table Move       | leaves: Str {
+  click          | "#.#. ...."
+  click_in_strip | "#... ...#"
+  sow_key        | ".... ...."
+  cross_key      | "x... ...."
+  note_start     | "#... ...."
+  hint           | "#.#. #.#."
+  rub_out        | "#... ...."
+  undo           | ".... ...."
+  redo           | "#... ...."
+  start_over     | ".... ...."
+}
+
+fn Move.ready_tab(self) -> BrowserTab {
+  tab = open_tab("/")
+  drag_over(tab, [(0, 0)])
+  if self == :redo { tab.click("Undo") }
+  if self == :rub_out {
+    drag_over(tab, [(1, 0)])
+    tab.click("Hint")
+  }
+
+  tab
+}
+
+fn Move.make(self, tab: BrowserTab) {
+  match self {
+    :click => drag_over(tab, [(2, 0)])
+    :click_in_strip => drag_along_strip(tab, 4, 4)
+    :sow_key => tab.press("s")
+    :cross_key => tab.press("x")
+    :note_start => tab.press("a")
+    :hint => tab.press("h")
+    :rub_out => tab.press_in("Rub out wrong marks", "enter")
+    :undo => tab.press("ctrl+z")
+    :redo => tab.press("ctrl+shift+z")
+    :start_over => tab.press_in("Start over", "enter")
+  }
+}
+
+test "every move takes effect, and keeps the work that its tab hadn't heard of" {
+  move = each(Move.all)
+  tab = move.ready_tab()
+  miss_another_tabs_work(tab)
+  move.make(tab)
+  tab.reload()
+  expect drawn_field(tab) == "{move.leaves} .... ###."
+  tab.click("East–west furrow: 4 1, open")
+  expect tab.texts(css(".start[aria-pressed=true]")) == ["Starts at B"]
+}
+
+test "no move spoils a field that its tab hadn't heard was solved" {
+  move = each(Move.all)
+  (tab, solver) = (move.ready_tab(), open_tab("/", browser: "solver"))
+  solve_kitchen_plot(solver)
+  tab.store(:local, "diary", solver.stored(:local, "diary"), is_heard: false)
+  move.make(tab)
+  expect tab.is_visible("Kitchen Plot has sprouted!")
 }
