@@ -66,7 +66,7 @@ test "every field draws its marks where its map has them, and sprouts when the l
     }
   }
 
-  diary.record(place, work, false)
+  diary.works[place.title()] = work
   tab = open_field(place.title())
   tab.store(:local, "diary", json.encode(diary))
   crossed_off = map_of(puzzle).replace(".", "x")

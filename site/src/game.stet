@@ -99,6 +99,6 @@ fn make_move(changed: Work) {
 // A stroke that's under way was begun on the old marks, so it goes no further.
 fn save(changed: Work) {
   @stroke = none
-  (here, has_won) = (@place, @puzzle.is_solved(changed.marks))
-  @saved.change(it => it.record(here, changed, has_won))
+  (here, played, seen) = (@place, @puzzle, @work)
+  @saved.change(it => it.record_move(here, played, seen, changed))
 }

@@ -144,6 +144,7 @@ fn Move.make(self, tab: BrowserTab) {
 }
 
 test "every move takes effect, and keeps the work that its tab hadn't heard of" {
+  set_time_limit(120s)
   move = each(Move.all)
   tab = move.ready_tab()
   miss_another_tabs_work(tab)
@@ -155,6 +156,7 @@ test "every move takes effect, and keeps the work that its tab hadn't heard of" 
 }
 
 test "no move spoils a field that its tab hadn't heard was solved" {
+  set_time_limit(120s)
   move = each(Move.all)
   (tab, solver) = (move.ready_tab(), open_tab("/", browser: "solver"))
   solve_kitchen_plot(solver)

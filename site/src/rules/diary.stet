@@ -16,18 +16,50 @@ pub fn Diary.work_in(self, place: Place, puzzle: Puzzle) -> Work {
   if @works.get(place.title()) is some(work) and work.suits(puzzle) { work } else { Work(puzzle) }
 }
 
-// A field that has sprouted once stays ticked off, even if it's started over.
-pub fn Diary.record(edit self, place: Place, work: Work, is_solved: Bool) {
-  claim @works.get(place.title()) == work
-  claim @has_sprouted(place) == (is_solved or old @has_sprouted(place))
+// Records a move that turned the work that a tab had `seen` into `moved`. Another tab may have saved
+// more in that field meanwhile.
+pub fn Diary.record_move(edit self, place: Place, puzzle: Puzzle, seen: Work, moved: Work) {
+  require seen.suits(puzzle) and moved.suits(puzzle)
 
-  // No other field loses its work, or gains or loses a tick.
-  claim every title: Text {
+  // A move that's made on the latest work is read back whole.
+  claim if old @work_in(place, puzzle) == seen { @work_in(place, puzzle) == moved }
+
+  // A mark only changes if the player saw it and changed it.
+  claim every plot, mark in old @work_in(place, puzzle).marks {
+    @work_in(place, puzzle).marks[plot] == mark
+      or (seen.marks[plot] == mark and @work_in(place, puzzle).marks[plot] == moved.marks[plot])
+  }
+
+  claim only_differ_in(place, self, old self)
+
+  latest = @work_in(place, puzzle)
+  if latest != seen and puzzle.is_solved(latest.marks) { return }
+  work = Work {
+    marks: merged(latest.marks, seen.marks, moved.marks),
+    starts: merged(latest.starts, seen.starts, moved.starts),
+  }
+
+  @record(place, work, puzzle.is_solved(work.marks))
+}
+
+fn merged<T: Copy + Equal>(latest: [T], seen: [T], moved: [T]) -> List<T> {
+  List.filled_by(latest.size, at => if latest[at] == seen[at] { moved[at] } else { latest[at] })
+}
+
+// No other field loses its work, or gains or loses a tick.
+spec fn only_differ_in(place: Place, a: Diary, b: Diary) -> Bool {
+  every title: Text {
     if title != place.title() {
-      @works.get(title) == (old @works).get(title)
-        and @sprouted.has(title) == (old @sprouted).has(title)
+      a.works.get(title) == b.works.get(title) and a.sprouted.has(title) == b.sprouted.has(title)
     }
   }
+}
+
+// A field that has sprouted once stays ticked off, even if it's started over.
+fn Diary.record(edit self, place: Place, work: Work, is_solved: Bool) {
+  claim @works.get(place.title()) == work
+  claim @has_sprouted(place) == (is_solved or old @has_sprouted(place))
+  claim only_differ_in(place, self, old self)
 
   @works[place.title()] = work
   if is_solved and not @has_sprouted(place) { @sprouted.push(place.title()) }
