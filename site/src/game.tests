@@ -1,6 +1,8 @@
 import json
 import test_tabs { BrowserTab, css, open_tab }
-import ./playing { drag_along_strip, drag_over, drawn_field, point_at_plot, solve_kitchen_plot }
+import ./playing {
+  drag_along_strip, drag_over, drawn_field, open_field, point_at_plot, solve_kitchen_plot,
+}
 
 with test_tabs
 
@@ -163,4 +165,13 @@ test "no move spoils a field that its tab hadn't heard was solved" {
   tab.store(:local, "diary", solver.stored(:local, "diary"), is_heard: false)
   move.make(tab)
   expect tab.is_visible("Kitchen Plot has sprouted!")
+}
+
+test "starting over can still be undone after another tab plays another field" {
+  (first, second) = (open_tab("/"), open_field("Goose Acre"))
+  drag_over(first, [(0, 0), (0, 3)])
+  first.click("Start over")
+  drag_over(second, [(2, 2)])
+  first.press("ctrl+z")
+  expect drawn_field(first) == "#... #... #... #..."
 }
