@@ -175,3 +175,16 @@ test "starting over can still be undone after another tab plays another field" {
   first.press("ctrl+z")
   expect drawn_field(first) == "#... #... #... #..."
 }
+
+test "undo and redo last until another tab changes this field, and no longer" {
+  name = each("Kitchen Plot", "Goose Acre", "Croft no. 1")
+  (first, second) = (open_tab("/"), open_field(name))
+  for press in ["s", "down", "s", "ctrl+z"] { first.press(press) }
+  second.press(each("h", "a"))
+  is_same_field = name == "Kitchen Plot"
+  expect first.is_disabled("Undo") == is_same_field and first.is_disabled("Redo") == is_same_field
+
+  // A new move can always be undone, but it doesn't bring the older ones back.
+  for press in ["x", "ctrl+z"] { first.press(press) }
+  expect first.is_disabled("Undo") == is_same_field and first.is_enabled("Redo")
+}
