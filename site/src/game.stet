@@ -8,13 +8,15 @@ import ./rules/runs { End }
 import ./rules/stroke { Stroke }
 import ./rules/work { Work }
 
-// An undo mustn't erase what another tab has done since.
-live saved = storage.slot("diary", Diary {}, on.outside_change: @history.clear())
+live saved = storage.slot("diary", Diary {})
 pub live diary = @saved.value
 
+// The history only holds while the field is as this tab left it, and another hasn't changed it.
 var history = undo.History<Work>.new()
-pub live can_undo = @history.can_undo()
-pub live can_redo = @history.can_redo()
+var left_as: Work? = none
+live is_as_left = @left_as == @work
+pub live can_undo = @is_as_left and @history.can_undo()
+pub live can_redo = @is_as_left and @history.can_redo()
 
 // Each tab has its own place, and a new tab opens at the one that was last chosen.
 live last_place = storage.slot("place", Place.farm(0))
@@ -82,16 +84,17 @@ pub fn start_over() { make_move(Work(@puzzle)) }
 
 pub fn undo_move() {
   var earlier = copy @work
-  if @history.undo(edit earlier) { save(earlier) }
+  if @can_undo and @history.undo(edit earlier) { save(earlier) }
 }
 
 pub fn redo_move() {
   var later = copy @work
-  if @history.redo(edit later) { save(later) }
+  if @can_redo and @history.redo(edit later) { save(later) }
 }
 
 fn make_move(changed: Work) {
   if changed == @work { return }
+  if not @is_as_left { @history.clear() }
   @history.record(@work)
   save(changed)
 }
@@ -99,6 +102,7 @@ fn make_move(changed: Work) {
 // A stroke that's under way was begun on the old marks, so it goes no further.
 fn save(changed: Work) {
   @stroke = none
+  @left_as = changed
   (here, played, seen) = (@place, @puzzle, @work)
   @saved.change(it => it.record_move(here, played, seen, changed))
 }

@@ -62,6 +62,8 @@ test "one tab can't undo over another's work" {
   expect not first.is_disabled("Undo")
   drag_over(second, [(3, 3)])
   expect first.is_disabled("Undo")
+  first.press("ctrl+z")
+  expect drawn_field(first) == "#... .... .... ...#"
 }
 
 test "a stroke that's under way keeps what another tab marks meanwhile" {
