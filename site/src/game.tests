@@ -190,3 +190,14 @@ test "undo and redo last until another tab changes this field, and no longer" {
   for press in ["x", "ctrl+z"] { first.press(press) }
   expect first.is_disabled("Undo") == is_same_field and first.is_enabled("Redo")
 }
+
+test "noting a start in the middle of a drag doesn't rub the drag out" {
+  tab = open_tab("/")
+  point_at_plot(tab, 0, 1)
+  tab.pointer_down()
+  point_at_plot(tab, 2, 1)
+  tab.press("b")
+  point_at_plot(tab, 3, 1)
+  tab.pointer_up()
+  expect drawn_field(tab) == ".... #### .... ...."
+}
