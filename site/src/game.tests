@@ -201,3 +201,16 @@ test "noting a start in the middle of a drag doesn't rub the drag out" {
   tab.pointer_up()
   expect drawn_field(tab) == ".... #### .... ...."
 }
+
+test "a stroke that's under way outlasts every move from the keyboard but an undo" {
+  set_time_limit(120s)
+  move = each(Move.all.filter(other => other is not (:click | :click_in_strip | :undo)))
+  tab = move.ready_tab()
+  point_at_plot(tab, 2, 3)
+  tab.pointer_down()
+  point_at_plot(tab, 0, 3)
+  for _ in 0..3 { tab.press("up") }
+  move.make(tab)
+  tab.pointer_up()
+  expect drawn_field(tab) == "{move.leaves} .... ###."
+}
