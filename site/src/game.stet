@@ -82,7 +82,9 @@ pub fn toggle_start(furrow: Int, end: End) {
 
 pub fn start_over() { make_move(Work(@puzzle)) }
 
+// An undo also calls off a stroke that's under way.
 pub fn undo_move() {
+  @stroke = none
   var earlier = copy @work
   if @can_undo and @history.undo(edit earlier) { save(earlier) }
 }
@@ -99,9 +101,7 @@ fn make_move(changed: Work) {
   save(changed)
 }
 
-// A stroke that's under way was begun on the old marks, so it goes no further.
 fn save(changed: Work) {
-  @stroke = none
   @left_as = changed
   (here, played, seen) = (@place, @puzzle, @work)
   @saved.change(it => it.record_move(here, played, seen, changed))
