@@ -55,3 +55,11 @@ test "the arrows leap a pond, and stop at a hedge that has no soil beyond it" {
   expect drawn_field(tab).words().list()[..7].join(" ")
     == "~~~#...... ~~~....... .......... .......... ...x~~#... ....~~.... .....x...."
 }
+
+test "holding H gives one hint, and doesn't solve the field" {
+  tab = open_tab("/")
+  tab.key_down("h")
+  for _ in 0..10 { tab.key_repeat("h") }
+  expect tab.is_enabled("Hint")
+  expect drawn_field(tab) == "#.#. #.#. .... ...."
+}
