@@ -63,3 +63,28 @@ test "holding H gives one hint, and doesn't solve the field" {
   expect tab.is_enabled("Hint")
   expect drawn_field(tab) == "#.#. #.#. .... ...."
 }
+
+test "a held key acts once, unless it steps through the field or the history" {
+  tab = open_field("Cross Close")
+  for command in commands {
+    if command.id is :move(_) | :along(_) | :undo | :redo { continue }
+    expect not repeats(tab, command.keys)
+  }
+
+  for press in ["down", "left", "right", "up", ".", ","] { expect repeats(tab, press) }
+  tab.key_down("ctrl")
+  expect repeats(tab, "z")
+  tab.key_down("shift")
+  expect repeats(tab, "z")
+}
+
+// Holds a key, which has to do something, and says whether its first repeat does more.
+fn repeats(tab: BrowserTab, press: Str) -> Bool {
+  before = tab.screen()
+  tab.key_down(press)
+  once = tab.screen()
+  expect once != before
+  tab.key_repeat(press)
+  tab.key_up(press)
+  tab.screen() != once
+}
