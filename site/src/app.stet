@@ -1,4 +1,3 @@
-import widgets/shortcuts
 import widgets/tooltips
 import ./farm_view { FarmDialog }
 import ./field_view { FieldView }
@@ -11,12 +10,8 @@ type Popup = farm | help
 
 view Page() {
   var opened: Popup? = none
-  var listener = shortcuts.Listener()
 
-  <main
-    class="page light"
-    on.keydown={if @listener.press(event, keys.commands) is some(chosen) { keys.perform(chosen) }}
-  >
+  <main class="page light" on.keydown={keys.press(event)}>
     <Panel on.open_farm={@opened = :farm} on.open_help={@opened = :help}/>
     <FieldView/>
     <StripView/>

@@ -34,7 +34,15 @@ pub const commands: List<Command<Action>> = [
   Command { id: :redo, label: "Redo", keys: "mod+shift+z" },
 ]
 
-pub fn perform(chosen: Action) {
+var listener = shortcuts.Listener()
+
+// Only steps repeat while their key is held, or a mark would flicker and hints would run on.
+pub fn press(event: KeyEvent) {
+  chosen = @listener.press(event, commands) else return
+  if not event.repeat or chosen is :move(_) | :along(_) | :undo | :redo { perform(chosen) }
+}
+
+fn perform(chosen: Action) {
   // The bracket follows the mouse, and these keys act wherever the bracket is.
   if chosen is :move(_) | :along(_) | :mark(_) | :other_team {
     selection.move_to(selection.pointed)
