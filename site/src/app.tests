@@ -51,3 +51,10 @@ test "every canvas is drawn at its own size, whichever way the window changes" {
     }
   }
 }
+
+test "the help lists the keys for someone who has zoomed in" {
+  tab = open_tab("/")
+  tab.resize(640, 400, pixel_ratio: 2.0)
+  tab.click("How to play")
+  expect tab.is_visible("Change team")
+}
