@@ -58,3 +58,14 @@ test "the help lists the keys for someone who has zoomed in" {
   tab.click("How to play")
   expect tab.is_visible("Change team")
 }
+
+test "each dialog says the same at every width, and nothing in it is cut off" {
+  tab = open_tab("/")
+  tab.click(each("How to play", "Fields"))
+  whole = tab.texts(css("dialog"))
+  for width in [900, 700, 640, 500, 320] {
+    tab.resize(width, 700)
+    expect tab.texts(css("dialog")) == whole
+    expect not tab.overflows_horizontally(css("dialog"))
+  }
+}
