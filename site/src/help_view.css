@@ -1,8 +1,10 @@
 .help {
   display: flex;
-  gap: 2.5rem;
+  flex-wrap: wrap;
+  gap: 0.5rem 2.5rem;
 }
 
-.wide-only { flex: 0 0 13rem; }
+.rules { flex: 100 1 20rem; }
+.keys { flex: 1 1 13rem; }
 p { margin-block: 0 0.75rem; }
 li { margin-block: 0.4rem; }

@@ -6,7 +6,7 @@ import ./titled_dialog { TitledDialog }
 pub view HelpDialog(on.close) {
   <TitledDialog title="How to play" on.close={on.close()}>
     <div class="help">
-      <div>
+      <div class="rules">
         <p>
           "Two ox teams have plowed this field, one east–west and one north–south, "
           "doubling back at the hedges. "
@@ -45,7 +45,7 @@ pub view HelpDialog(on.close) {
           </li>
         </ul>
       </div>
-      <div class="wide-only"><shortcuts.Sheet commands={keys.commands}/></div>
+      <div class="keys"><shortcuts.Sheet commands={keys.commands}/></div>
     </div>
   </TitledDialog>
 }
