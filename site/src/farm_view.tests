@@ -33,3 +33,11 @@ test "hints finish a field in open country, and another takes its place" {
   tab.click("Next field")
   expect field_name(tab) == "Croft no. 2"
 }
+
+test "a double click on a field's card opens the field, and sows nothing" {
+  tab = open_tab("/")
+  tab.click("Fields")
+  tab.double_click("Hare's Form")
+  expect field_name(tab) == "Hare's Form"
+  expect tab.is_disabled("Start over")
+}
