@@ -1,5 +1,7 @@
-import test_tabs { css, open_tab }
-import ./playing { drag_over, drawn_field, field_name, solve_kitchen_plot, visit_field }
+import test_tabs { css, open_tab, wait }
+import ./playing {
+  drag_over, drawn_field, field_name, first_places, solve_kitchen_plot, visit_field,
+}
 
 with test_tabs
 
@@ -40,4 +42,32 @@ test "a double click on a field's card opens the field, and sows nothing" {
   tab.double_click("Hare's Form")
   expect field_name(tab) == "Hare's Form"
   expect tab.is_disabled("Start over")
+}
+
+test "no card lets the rest of a double click through, whatever lies beneath it" {
+  set_time_limit(120s)
+  tab = open_tab("/")
+  tab.resize(each(1280, 360), 740)
+  for place in first_places() {
+    tab.click("Fields")
+    tab.double_click(place.title())
+    expect field_name(tab) == place.title()
+    expect tab.stored(:local, "diary") is none
+  }
+}
+
+test "the second half of a double tap marks nothing, but a later tap there does" {
+  tab = open_tab("/")
+  tab.click("Fields")
+  wait(1s)
+  card = tab.bounding_box("Hare's Form")
+  tab.tap("Hare's Form")
+  for (pause, has_marked) in [(200ms, false), (400ms, true)] {
+    wait(pause)
+    field = tab.bounding_box(css("#field"))
+    (x, y) = (card.x + card.width / 2.0 - field.x, card.y + card.height / 2.0 - field.y)
+    tab.finger_down(css("#field"), x, y)
+    tab.finger_up()
+    expect tab.is_enabled("Start over") == has_marked
+  }
 }
