@@ -176,6 +176,7 @@ pub fn solve_kitchen_plot(tab: BrowserTab) {
 pub fn visit_field(tab: BrowserTab, name: Str) {
   tab.click("Fields")
   tab.click(name)
+  wait(600ms)  // Any sooner, a press where the card was would be the rest of a double click.
 }
 
 pub fn open_field(name: Str) -> BrowserTab {

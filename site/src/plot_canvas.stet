@@ -3,6 +3,7 @@ import browser
 import ./draw/geometry { Area, Point }
 import ./game
 import ./selection
+import ./titled_dialog { repeats_dialog_press }
 
 pub data Pixels { width: F64 = 0.0, height: F64 = 0.0 }
 data Drag { pointer: Int, last: Point }
@@ -22,7 +23,7 @@ pub view PlotCanvas(area: Area, plots: [List<Int?>], on.resize: Pixels, ...canva
   }
 
   fn press(event: PointerEvent) {
-    if @drag is not none or event.button is not (0 | 2) { return }
+    if @drag is not none or event.button is not (0 | 2) or repeats_dialog_press(event) { return }
     plot = plot_at(point_of(event)) else return
     selection.move_to(plot)
     if not game.can_begin_stroke { return }
