@@ -1,6 +1,6 @@
 import test_tabs { css, open_tab, wait }
 import ./playing {
-  drag_over, drawn_field, field_name, first_places, solve_kitchen_plot, visit_field,
+  drag_over, drawn_field, field_name, first_places, open_field, solve_kitchen_plot, visit_field,
 }
 
 with test_tabs
@@ -70,4 +70,14 @@ test "the second half of a double tap marks nothing, but a later tap there does"
     tab.finger_up()
     expect tab.is_enabled("Start over") == has_marked
   }
+}
+
+test "a field in open country that's being played again can be left, and found again" {
+  tab = open_field("Croft no. 1")
+  while tab.is_enabled("Hint") { tab.press("h") }
+  tab.click("Start over")
+  drag_over(tab, [(0, 1), (3, 1)])
+  visit_field(tab, "Goose Acre")
+  visit_field(tab, "Croft no. 1, sprouted")
+  expect drawn_field(tab) == "~~..~~ ####~~ ...... ...... ~..... ~....."
 }
