@@ -26,7 +26,9 @@ pub view FarmDialog(on.close) {
     <h3>"Open country " <small>"Solve one, and another takes its place"</small></h3>
     <div class="fields">
       for acreage in Acreage.all {
-        <FieldCard place={game.diary.next_in_country(acreage)} on.choose={on.close()}/>
+        for place in game.diary.offered_in_country(acreage) key place.title() {
+          <FieldCard place={place} on.choose={on.close()}/>
+        }
       }
     </div>
   </TitledDialog>

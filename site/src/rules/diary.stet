@@ -16,8 +16,8 @@ pub fn Diary.work_in(self, place: Place, puzzle: Puzzle) -> Work {
   if @works.get(place.title()) is some(work) and work.suits(puzzle) { work } else { Work(puzzle) }
 }
 
-// Records a move that turned the work that a tab had `seen` into `moved`. Another tab may have saved
-// more in that field meanwhile.
+// Records a move that turned the work that a tab had `seen` into `moved`. Another tab may have
+// saved more in that field meanwhile.
 pub fn Diary.record_move(edit self, place: Place, puzzle: Puzzle, seen: Work, moved: Work) {
   require seen.suits(puzzle) and moved.suits(puzzle)
 
@@ -72,6 +72,11 @@ pub fn Diary.next_in_country(self, acreage: Acreage) -> Place {
   var seed: u16 = 1
   while seed < u16.max_value() and @has_sprouted(:open_country(acreage, seed)) { seed += 1 }
   :open_country(acreage, seed)
+}
+
+// The fields of one size that the player can choose among.
+pub fn Diary.offered_in_country(self, acreage: Acreage) -> List<Place> {
+  [@next_in_country(acreage)]
 }
 
 // The next field of the same kind that hasn't sprouted. After the farm comes open country.
