@@ -5,7 +5,13 @@ import ./generator { Acreage }
 import ./puzzle { Puzzle, keeps_to_soil }
 import ./work { Work }
 
-pub data Diary { works: Map<Text, Work> = Map(), sprouted: List<Text> = [] }
+pub data Diary {
+  works: Map<Text, Work> = Map(),
+  sprouted: List<Text> = [],
+  // This follows from the works, but only by generating every puzzle that's been played.
+  half_done: List<Text> = [],
+}
+
 Diary is Json
 
 pub fn Diary.work_in(self, place: Place, puzzle: Puzzle) -> Work {
@@ -39,7 +45,7 @@ pub fn Diary.record_move(edit self, place: Place, puzzle: Puzzle, seen: Work, mo
     starts: merged(latest.starts, seen.starts, moved.starts),
   }
 
-  @record(place, work, puzzle.is_solved(work.marks))
+  @record(place, puzzle, work)
 }
 
 fn merged<T: Copy + Equal>(latest: [T], seen: [T], moved: [T]) -> List<T> {
@@ -50,33 +56,46 @@ fn merged<T: Copy + Equal>(latest: [T], seen: [T], moved: [T]) -> List<T> {
 spec fn only_differ_in(place: Place, a: Diary, b: Diary) -> Bool {
   every title: Text {
     if title != place.title() {
-      a.works.get(title) == b.works.get(title) and a.sprouted.has(title) == b.sprouted.has(title)
+      a.works.get(title) == b.works.get(title)
+        and a.sprouted.has(title) == b.sprouted.has(title)
+        and a.half_done.has(title) == b.half_done.has(title)
     }
   }
 }
 
 // A field that has sprouted once stays ticked off, even if it's started over.
-fn Diary.record(edit self, place: Place, work: Work, is_solved: Bool) {
+fn Diary.record(edit self, place: Place, puzzle: Puzzle, work: Work) {
   claim @works.get(place.title()) == work
-  claim @has_sprouted(place) == (is_solved or old @has_sprouted(place))
+  claim @has_sprouted(place) == (puzzle.is_solved(work.marks) or old @has_sprouted(place))
+  claim @half_done.has(place.title()) == (work != Work(puzzle) and not puzzle.is_solved(work.marks))
   claim only_differ_in(place, self, old self)
 
-  @works[place.title()] = work
-  if is_solved and not @has_sprouted(place) { @sprouted.push(place.title()) }
+  (title, is_solved) = (place.title(), puzzle.is_solved(work.marks))
+  @works[title] = work
+  if is_solved and not @has_sprouted(place) { @sprouted.push(title) }
+  @half_done.retain(other => other != title)
+  if not is_solved and work != Work(puzzle) { @half_done.push(title) }
 }
 
 pub fn Diary.has_sprouted(self, place: Place) -> Bool { @sprouted.has(place.title()) }
 
-// Open country's fields are played in order, so one that's left half done is easy to find again.
 pub fn Diary.next_in_country(self, acreage: Acreage) -> Place {
-  var seed: u16 = 1
-  while seed < u16.max_value() and @has_sprouted(:open_country(acreage, seed)) { seed += 1 }
-  :open_country(acreage, seed)
+  :open_country(acreage, @next_seed(acreage))
 }
 
-// The fields of one size that the player can choose among.
+// Open country's fields are played in order.
+fn Diary.next_seed(self, acreage: Acreage) -> u16 {
+  var seed: u16 = 1
+  while seed < u16.max_value() and @has_sprouted(:open_country(acreage, seed)) { seed += 1 }
+  seed
+}
+
+// The fields of one size that the player can choose among. An earlier one is half done if it's
+// being played again.
 pub fn Diary.offered_in_country(self, acreage: Acreage) -> List<Place> {
-  [@next_in_country(acreage)]
+  next = @next_seed(acreage)
+  earlier = List.filled_by(next - 1, index => Place.open_country(acreage, u16(index + 1)))
+  earlier.filter(place => @half_done.has(place.title())) + [Place.open_country(acreage, next)]
 }
 
 // The next field of the same kind that hasn't sprouted. After the farm comes open country.
