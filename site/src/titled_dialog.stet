@@ -21,7 +21,12 @@ fn note_press(event: PointerEvent) {
 }
 
 pub view TitledDialog(title: Str, children: view(), on.close) {
-  <dialog.Dialog class="titled" aria-label={title} on.pointerdown={note_press(event)} on.close={on.close()}>
+  <dialog.Dialog
+    class="titled"
+    aria-label={title}
+    on.pointerdown={note_press(event)}
+    on.close={on.close()}
+  >
     <header>
       <h2>{title}</h2>
       <button class="icon ghost" aria-label="Close" on.click={on.close()}>
