@@ -17,7 +17,11 @@ Diary is Json
 pub fn Diary.work_in(self, place: Place, puzzle: Puzzle) -> Work {
   claim result.marks.size == puzzle.sowing.size and result.starts.size == puzzle.furrows.size
   claim keeps_to_soil(puzzle.land, result.marks)
-  claim if @works.get(place.title()) is some(work) and work.suits(puzzle) { result == work }
+  claim if @works.get(place.title()) is some(work) and work.suits(puzzle) {
+    result == work
+  } else {
+    result == Work(puzzle)
+  }
 
   if @works.get(place.title()) is some(work) and work.suits(puzzle) { work } else { Work(puzzle) }
 }
@@ -66,7 +70,8 @@ spec fn only_differ_in(place: Place, a: Diary, b: Diary) -> Bool {
 // A field that has sprouted once stays ticked off, even if it's started over.
 fn Diary.record(edit self, place: Place, puzzle: Puzzle, work: Work) {
   claim @works.get(place.title()) == work
-  claim @has_sprouted(place) == (puzzle.is_solved(work.marks) or old @has_sprouted(place))
+  claim @has_sprouted(place) == (puzzle.is_solved(work.marks) or (old @sprouted).has(place.title()))
+  claim @sprouted.has(place.title()) == @has_sprouted(place)
   claim @half_done.has(place.title()) == (work != Work(puzzle) and not puzzle.is_solved(work.marks))
   claim only_differ_in(place, self, old self)
 

@@ -2,7 +2,7 @@
 // marks has an entry for each plot of the land.
 import ./placements { Mark, agreed_marks, fits, is_placement, keeps, sown_plots }
 import ./plowing { Team }
-import ./runs { End, matches, matches_from, obeys }
+import ./runs { End, matches, matches_from, obeys, stretches }
 
 part proofs/furrows
 
@@ -18,6 +18,10 @@ pub fn Furrow.straighten<T: Copy>(self, field: [T]) -> List<T> { @plots.map(plot
 
 // The end that the list reads from in this sowing. It's none unless just one end would do.
 pub fn Furrow.start_in(self, sowing: [Bool]) -> End? {
+  spec runs = stretches(sown_along(self, sowing))
+  claim (result == :a) == (runs == @list and runs != @list.reversed())
+  claim (result == :b) == (runs != @list and runs == @list.reversed())
+
   [only] = End.all.filter(end => matches_from(@straighten(sowing), @list, end)) else return none
   only
 }

@@ -68,6 +68,9 @@ pub fn plow(land: Land, team: Team, reach: Int) -> List<List<Int>> {
   }
 
   claim every route in result { is_route(land, team, route) }
+
+  // No furrow starts or stops in the middle of a pass.
+  claim every route in result { has_whole_passes(land, team, route) }
   claim every route in result { turn_count(land, team, route) <= 2 }
   claim every route in result { route.size <= reach or turn_count(land, team, route) == 0 }
   claim every route in result { route.size <= longest_route(land, reach) }
@@ -119,6 +122,11 @@ pub fn plow(land: Land, team: Team, reach: Int) -> List<List<Int>> {
 // The positions in a route of the plots that come just after a turn.
 pub fn turns(land: Land, team: Team, route: [Int]) -> List<Int> {
   claim if is_route(land, team, route) { result.size == turn_count(land, team, route) }
+  claim if is_route(land, team, route) {
+    every at: Int {
+      result.has(at) == (1 <= at < route.size and is_turn(land, team, route[at - 1], route[at]))
+    }
+  }
 
   var found = List<Int>()
   for at in 1..route.size {

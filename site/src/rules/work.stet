@@ -9,6 +9,8 @@ pub data Work { marks: List<Mark>, starts: List<End?> }
 Work is Json
 
 pub fn Work.new(puzzle: Puzzle) -> Work {
+  claim result.marks.all(mark => mark == :blank) and result.starts.all(start => start is none)
+
   Work { marks: puzzle.sowing.map(_ => Mark.blank), starts: List.filled(puzzle.furrows.size, none) }
 }
 
