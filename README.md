@@ -27,6 +27,12 @@ one has only been tried in Chromium.
   is more than twice as long as its field is wide, so a few don't turn at all.
 - A field that has sprouted takes no more marks until you undo or start over, even from a stroke that
   was under way when another tab solved it.
+- Undo lasts until you leave the field, reload, or change that field in another tab. After that,
+  "Start over" can't be taken back. An undo also calls off a drag, and no other key does.
+- A held key acts once, unless it moves the cursor, undoes or redoes.
+- Open country offers the next field of each size, and any earlier one that you've begun again.
+- If the saved work can't be read, the page starts afresh without saying so. Its next save keeps the old
+  text under "diary.unread".
 
 ## The rules, and how they're checked
 
@@ -44,22 +50,28 @@ The rules are in `site/src/rules`, which has no vars or views. These are proved 
 - **Every puzzle has exactly one solution.** A field is refused just when a solver who takes one furrow
   at a time would have to guess (`puzzle`).
 - **Each team plows every plot of soil once, and nothing else.** A furrow is unbroken, and turns only
-  where a hedge runs along both passes, at most twice (`plowing`, `puzzle`).
-- In open country, no furrow is more than twice as long as its field is wide, and no field takes more
-  effort than its size allows (`generator`).
+  where a hedge runs along both passes, at most twice. It never starts or stops in the middle of a pass
+  (`plowing`, `puzzle`).
+- The turns that are found for the strip are just where the furrow has them. A solved furrow's start is
+  the end that its list reads from, if only one will do (`plowing`, `furrows`).
+- In open country, no furrow is more than twice as long as its field is wide (`generator`).
 - A furrow counts as matched just when its runs match its list, and as impossible just when no
   placement is left (`furrows`).
 - A stroke marks each plot that it's given, if that's blank or marked as its first plot was, and changes
   no other. A click always changes its plot (`stroke`).
 - Recording one field's work keeps it, and leaves every other title's alone. Work is read back just
-  when it has the field's size and no mark beyond the hedge (`diary`, `work`).
+  when it has the field's size and no mark beyond the hedge, and otherwise the field is blank (`diary`,
+  `work`).
+- Recording a move changes no mark that the player hadn't seen, such as another tab's (`diary`).
 
 The proofs stop in two places. They're about calls that return, so they don't show that a search ends
 or that nothing panics, except that looking up a furrow through a plot of soil never does. And they
 don't cover what the page passes to the rules, or what it does with their answers.
 
-These are checked at run time, on every call: that a plot whose furrow is looked up has soil, and that
-the marks given to a hint, or judged as a solution, have the field's size.
+These are checked at run time, on every call: that a plot whose furrow is looked up has soil, that the
+marks given to a hint, or judged as a solution, have the field's size, and that a move which is saved
+has no mark beyond the hedge. The generator also measures each field's effort, and passes over one that
+takes more than its size allows.
 
 These are only tested:
 
@@ -69,11 +81,13 @@ These are only tested:
   easier.
 - The generator finds a field, whose lists fit their signs. At least three lists in four have a
   direction to deduce, and a furrow's position doesn't give that away.
+- A team does turn where it can, and the search lists no placement twice.
+- Which fields open country offers.
 - How effort is measured, and the limit for each size.
-- All that the page does and draws: dragging and interrupted touches, keys, undo, saving, two tabs,
-  the signs, the strip, a hint's words and counts, and the sprouting. The page tests read the marks
-  back from the canvases' pixels, in all twelve fields and the first of each size in open country.
-  They drag over ponds and hedges, and along strips of 3 to 20 plots.
+- All that the page does and draws: dragging and interrupted touches, double clicks, keys, undo,
+  saving, two tabs, resizing, the signs, the strip, a hint's words and counts, and the sprouting. The
+  page tests read the marks back from the canvases' pixels, in all twelve fields and the first of each
+  size in open country. They drag over ponds and hedges, and along strips of 3 to 20 plots.
 
 ## The code
 
