@@ -14,7 +14,13 @@ one has only been tried in Chromium.
 - Click or drag to sow, in the field or in the strip below it. The right button or Shift crosses off.
 - Choose a sign to straighten its furrow in the strip, where its list is drawn to scale from each end.
 - "Starts at A" and "Starts at B" stand an ox at that end, as your own reminder.
+- "Nudge" selects the easiest furrow, and says how many ways it has left and how many plots they
+  settle. A *way* is a placement of a furrow's list that fits its marks.
+- "Show ways" draws the selected furrow's ways one at a time, and under the strip, what each end's
+  ways agree on. A noted start narrows the ways, but not those two rows. It never uses the answer.
+- "Sow this way" marks the furrow's blank plots as shown. That's your own move, and it may be wrong.
 - "Hint" fills in what one furrow decides, and says how many placements are left from each end.
+- "Fields" shows which have sprouted, and which are half done.
 - "How to play" lists the keys. Your work is kept in the browser.
 
 ## Where the brief was silent
@@ -22,14 +28,25 @@ one has only been tried in Chromium.
 - A blank plot counts as bare, so a field is solved without crossing anything off.
 - A hint ignores the start that you've noted. Only marks can rule out a direction.
 - While any mark is wrong, a hint marks nothing. It names the furrow, and offers to rub out the wrong
-  marks. That's the only use that a hint makes of the answer.
+  marks. That's the only use that a hint makes of the answer, and a nudge does the same.
+- The easiest furrow has the fewest ways, of those that decide a blank plot. Ties go to more plots
+  decided, then east–west, then the end A furthest north, then furthest west. Noted starts are ignored.
+- A list that reads the same from both ends has each way once, "from either end". Ways from A come
+  before those from B, each ordered by how near that end the first run lies, then the second, and so on.
+- Show ways goes back to way 1 when it's switched on, and at any change of the selected furrow, its
+  marks or its noted start. A drag counts while it's under way, as it does for the signs.
+- Show ways goes off with a change of field or a reload. In a sprouted field it's unavailable, like
+  Nudge, but if it was on, it comes back after an undo or "Start over".
+- In a sprouted field, the true start's ruler lies under its crops. Both do if the list reads the same
+  from both ends.
+- A field is half done if it has a mark or a noted start and isn't solved, even if it sprouted before.
 - A team turns only where the hedge runs along both passes, and at most twice in a furrow. No furrow
   is more than twice as long as its field is wide, so a few don't turn at all.
 - A field that has sprouted takes no more marks until you undo or start over, even from a stroke that
   was under way when another tab solved it.
 - Undo lasts until you leave the field, reload, or change that field in another tab. After that,
   "Start over" can't be taken back. An undo also calls off a drag, and no other key does.
-- A held key acts once, unless it moves the cursor, undoes or redoes.
+- A held key acts once, unless it moves the cursor, steps through the ways, undoes or redoes.
 - Open country offers the next field of each size, and any earlier one that you've begun again.
 - If the saved work can't be read, the page starts afresh without saying so. Its next save keeps the old
   text under "diary.unread".
