@@ -1,0 +1,60 @@
+// A furrow's placements as the player steps through them. Nothing here is given the answer.
+import ./placements { Mark, Placements, fits, is_placement, placements }
+import ./runs { End, stretches }
+
+// The line runs from A to B. It has no start if its list reads the same from either end.
+pub data Way { line: List<Bool>, start: End? }
+
+// Those from A come first. Within an end, a way comes earlier if its runs lie nearer that end.
+pub fn all_ways(list: [Int], marks: [Mark]) -> List<Way> {
+  // Each placement is there just once, and nothing else is.
+  claim every line: List<Bool> {
+    (any way in result { way.line == line }) == is_placement(line, list, marks)
+  }
+
+  claim result.all_distinct(way => way.line)
+  claim every way in result {
+    (way.start != :b) == (stretches(way.line) == list)
+      and (way.start != :a) == (stretches(way.line) == list.reversed())
+  }
+
+  // The search works back from B, so that end's placements are in order already.
+  Placements { from_a, from_b } = take placements(list, marks)
+  nearest_a_first = from_a.sorted().reversed()
+  if list == list.reversed() {
+    return nearest_a_first.map(line => Way { line, start: none })
+  }
+
+  nearest_a_first.map(line => Way { line, start: :a }) + from_b.map(line => Way { line, start: :b })
+}
+
+// The ways that are left if the oxen set out from the noted end.
+pub fn narrowed(ways: [Way], noted: End?) -> List<Way> {
+  ways.filter(way => noted is none or way.start is none or way.start == noted)
+}
+
+// The position that's `distance` ways further on, which wraps around at both ends.
+pub fn stepped(position: Int, distance: Int, count: Int) -> Int {
+  require 0 <= position < count
+  claim 0 <= result < count
+  claim if distance == 1 {
+    result == if position == count - 1 { 0 } else { position + 1 }
+  }
+
+  claim if distance == -1 {
+    result == if position == 0 { count - 1 } else { position - 1 }
+  }
+
+  (position + distance).floor_mod(count)
+}
+
+// There's a step for every way that the marks and the noted start allow, once, and for nothing
+// else.
+pub proof fn the_ways_to_step_through(list: [Int], marks: [Mark], noted: End?, line: List<Bool>) {
+  spec offered = narrowed(all_ways(list, marks), noted)
+  spec is_from_a = noted != :b and stretches(line) == list
+  spec is_from_b = noted != :a and stretches(line) == list.reversed()
+  claim (any way in offered { way.line == line })
+    == (fits(line, marks) and (is_from_a or is_from_b))
+  claim offered.all_distinct(way => way.line)
+}
