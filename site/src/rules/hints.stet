@@ -79,9 +79,9 @@ pub fn hint(puzzle: Puzzle, marks: [Mark], selected: Int) -> Hint? {
   best
 }
 
-fn blanks(marks: [Mark]) -> Int { marks.count(mark => mark == :blank) }
+pub fn blanks(marks: [Mark]) -> Int { marks.count(mark => mark == :blank) }
 
-proof fn filling_in_leaves_fewer_blanks(before: [Mark], after: [Mark]) {
+pub proof fn filling_in_leaves_fewer_blanks(before: [Mark], after: [Mark]) {
   require keeps(after, before)
   claim after == before or blanks(after) < blanks(before)
 
