@@ -1,10 +1,11 @@
-// Giving a hint, and remembering what there is to say about it.
+// Giving a hint or a nudge, and remembering what there is to say about it.
 import ./game
 import ./rules/farm { Place }
 import ./rules/hints { hint, wrong_plots }
+import ./rules/nudges { nudge }
 import ./rules/placements { Mark }
 import ./selection
-import ./words { explain_hint, explain_mistake }
+import ./words { explain_hint, explain_mistake, explain_nudge }
 
 pub data Advice { text: Text, ringed: List<Int> = [], is_about_mistake: Bool = false }
 
@@ -32,6 +33,19 @@ pub fn give_hint() {
     }
   }
 
+  @advised_on = (game.place, game.work.marks)
+}
+
+pub fn give_nudge() {
+  if game.is_solved { return }
+  if not wrong_plots(game.puzzle, game.work.marks).is_empty() {
+    give_hint()  // It reports the mistake, and marks nothing.
+    return
+  }
+
+  found = nudge(game.puzzle, game.work.marks) else panic("an unsolved field has a nudge")
+  selection.select(found.furrow)
+  @latest = Advice { text: explain_nudge(selection.furrow, found) }
   @advised_on = (game.place, game.work.marks)
 }
 

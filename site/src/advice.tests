@@ -1,5 +1,7 @@
 import test_tabs { css, open_tab }
-import ./playing { drag_over, drawn_field, drawn_rings, open_field, selected_sign }
+import ./playing {
+  drag_over, drawn_field, drawn_rings, drawn_strip, open_field, selected_sign, solve_kitchen_plot,
+}
 
 with test_tabs
 
@@ -68,4 +70,60 @@ test "a wrong cross is a mistake too, and rubbing out takes every wrong mark but
   expect drawn_field(tab) == "~.xx. ~.... ..... ..... ###~~"
   tab.click("Rub out wrong marks")
   expect drawn_field(tab) == "~.x.. ~.... ..... ..... #.#~~"
+}
+
+test "a nudge selects the easiest furrow and marks nothing, and a hint then fills what it said" {
+  tab = open_tab("/")
+  tab.click("North–south furrow: 1 2 2, open")
+  tab.click("Nudge")
+  expect selected_sign(tab) == "4 1 1"
+  expect tab.texts(css(".advice"))
+    == ["Try the east–west furrow listed 4 1 1. It has 2 ways left, and 4 plots can be settled."]
+  expect drawn_field(tab) == ".... .... .... ...." and drawn_rings(tab) == []
+  expect tab.is_disabled("Undo")
+  tab.click("Hint")
+  expect drawn_strip(tab) == "#.#..#.#"
+  tab.press("n")
+  expect selected_sign(tab) == "5 1" and drawn_rings(tab) == []
+  expect tab.texts(css(".advice"))
+    == ["Try the north–south furrow listed 5 1. It has 2 ways left, and 4 plots can be settled."]
+}
+
+test "a nudge breaks a tie by end A, counts a symmetric list's ways once, and ignores a noted start" {
+  (name, list, ways, plots) =
+    each(("Crooked Lands", "6 2", 2, 7), ("The Horseshoe", "3 2 2 3", 5, 6))
+
+  tab = open_field(name)
+  for _ in 0..2 {
+    tab.press("n")
+    expect selected_sign(tab) == list
+    expect tab.has_text(
+      css(".advice"),
+      "It has {ways} ways left, and {plots} plots can be settled.",
+    )
+    tab.press("b")
+    tab.press("t")
+  }
+}
+
+test "while a mark is wrong, a nudge does what a hint does" {
+  screens = ["n", "h"].map(press => {
+    tab = open_tab("/", browser: press)
+    drag_over(tab, [(3, 3)])
+    drag_over(tab, [(0, 0)])
+    tab.press(press)
+    expect tab.is_visible("Rub out wrong marks")
+    tab.screen()
+  })
+
+  expect screens[0] == screens[1]
+}
+
+test "there's no nudge in a field that has sprouted, though its bare plots are still blank" {
+  tab = open_tab("/")
+  solve_kitchen_plot(tab)
+  tab.press("t")
+  before = tab.screen()
+  tab.press("n")
+  expect tab.is_disabled("Nudge") and tab.screen() == before
 }

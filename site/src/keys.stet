@@ -13,6 +13,7 @@ pub type Action =
   | mark(Mark)
   | other_team
   | note_start(End)
+  | nudge
   | hint
   | undo
   | redo
@@ -21,6 +22,7 @@ pub const commands: List<Command<Action>> = [
   Command { id: :mark(:sown), label: "Sow", keys: "s" },
   Command { id: :mark(:bare), label: "Cross off", keys: "x" },
   Command { id: :other_team, label: "Change team", keys: "t" },
+  Command { id: :nudge, label: "Nudge", keys: "n" },
   Command { id: :hint, label: "Hint", keys: "h" },
   Command { id: :note_start(:a), label: "Starts at A", keys: "a" },
   Command { id: :note_start(:b), label: "Starts at B", keys: "b" },
@@ -54,6 +56,7 @@ fn perform(chosen: Action) {
     :mark(mark) => game.toggle_mark(selection.cursor, mark)
     :other_team => selection.choose_team(selection.team.other())
     :note_start(end) => game.toggle_start(selection.selected, end)
+    :nudge => advice.give_nudge()
     :hint => advice.give_hint()
     :undo => game.undo_move()
     :redo => game.redo_move()

@@ -45,7 +45,7 @@ test "an undo in the middle of a drag ends the drag" {
 test "no key makes a move in a field that has sprouted" {
   tab = open_tab("/")
   solve_kitchen_plot(tab)
-  press_all(tab, "x s h a ctrl+z")
+  press_all(tab, "x s n h a ctrl+z")
   expect drawn_field(tab) == "#... #### #..# ###."
 }
 
@@ -68,6 +68,7 @@ test "a held key acts once, unless it steps through the field or the history" {
   tab = open_field("Cross Close")
   for command in commands {
     if command.id is :move(_) | :along(_) | :undo | :redo { continue }
+    if command.id is :nudge { continue }  // It leaves the furrow, so it has its own test below.
     expect not repeats(tab, command.keys)
   }
 
@@ -76,6 +77,15 @@ test "a held key acts once, unless it steps through the field or the history" {
   expect repeats(tab, "z")
   tab.key_down("shift")
   expect repeats(tab, "z")
+}
+
+test "a held N nudges once" {
+  tab = open_field("Cross Close")
+  tab.key_down("n")
+  nudged = selected_sign(tab)
+  tab.press("t")
+  tab.key_repeat("n")
+  expect tab.count(css(".advice")) == 1 and selected_sign(tab) != nudged
 }
 
 // Holds a key, which has to do something, and says whether its first repeat does more.

@@ -47,7 +47,11 @@ h1 {
   gap: 0.4rem;
 }
 
-.hint { flex: 1; }
+.nudge, .hint {
+  flex: 1 1 auto;
+  gap: 0.3rem;
+  padding-inline: 0.4rem;
+}
 
 .guidance, .advice {
   display: grid;

@@ -54,6 +54,9 @@ view Teams() {
 
 view Moves() {
   <div class="moves">
+    <button class="nudge" disabled={game.is_solved} on.click={advice.give_nudge()}>
+      <Icon name={icons.pointer}/>"Nudge"
+    </button>
     <button class="hint" disabled={game.is_solved} on.click={advice.give_hint()}>
       <Icon name={icons.lightbulb}/>"Hint"
     </button>

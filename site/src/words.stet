@@ -1,6 +1,7 @@
 // What the page calls things.
 import ./rules/furrows { Furrow }
 import ./rules/land { Land }
+import ./rules/nudges { Nudge }
 import ./rules/placements { Mark, placements }
 import ./rules/plowing { Team }
 
@@ -37,6 +38,12 @@ pub fn explain_hint(furrow: Furrow, marks: [Mark], filled: Int) -> Text {
   plots = if filled == 1 { "the ringed plot" } else { "the {filled} ringed plots" }
   verdict = agreement(if is_symmetric { from_a } else { from_a + from_b })
   "The list {spell_list(furrow.list)} {fit}. {verdict} {plots}."
+}
+
+pub fn explain_nudge(furrow: Furrow, given: Nudge) -> Text {
+  name = "{team_name(furrow.team).lower_ascii()} furrow listed {spell_list(furrow.list)}"
+  plots = given.plots.with_noun("plot", "plots")
+  "Try the {name}. It has {ways(given.ways)} left, and {plots} can be settled."
 }
 
 fn ways(count: Int) -> Text { count.with_noun("way", "ways") }
