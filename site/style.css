@@ -8,6 +8,7 @@
   --ink: #33261a;
   --parchment: #fbf4e2;
   --parchment-edge: #dfd0ab;
+  --way: #6b4a9c;
 }
 
 .east_west { --team: #b5432a; }

@@ -6,6 +6,7 @@ import ./rules/land { Step }
 import ./rules/placements { Mark }
 import ./rules/runs { End }
 import ./selection
+import ./showing
 
 pub type Action =
   | move(Step)
@@ -15,6 +16,8 @@ pub type Action =
   | note_start(End)
   | nudge
   | hint
+  | show_ways
+  | step_way(Int)
   | undo
   | redo
 
@@ -24,6 +27,9 @@ pub const commands: List<Command<Action>> = [
   Command { id: :other_team, label: "Change team", keys: "t" },
   Command { id: :nudge, label: "Nudge", keys: "n" },
   Command { id: :hint, label: "Hint", keys: "h" },
+  Command { id: :show_ways, label: "Show ways", keys: "w" },
+  Command { id: :step_way(-1), label: "Previous way", keys: "[" },
+  Command { id: :step_way(1), label: "Next way", keys: "]" },
   Command { id: :note_start(:a), label: "Starts at A", keys: "a" },
   Command { id: :note_start(:b), label: "Starts at B", keys: "b" },
   Command { id: :along(-1), label: "Step toward A", keys: "," },
@@ -41,7 +47,9 @@ var listener = shortcuts.Listener()
 // Only steps repeat while their key is held, or a mark would flicker and hints would run on.
 pub fn press(event: KeyEvent) {
   chosen = @listener.press(event, commands) else return
-  if not event.repeat or chosen is :move(_) | :along(_) | :undo | :redo { perform(chosen) }
+  if not event.repeat or chosen is :move(_) | :along(_) | :step_way(_) | :undo | :redo {
+    perform(chosen)
+  }
 }
 
 fn perform(chosen: Action) {
@@ -58,6 +66,8 @@ fn perform(chosen: Action) {
     :note_start(end) => game.toggle_start(selection.selected, end)
     :nudge => advice.give_nudge()
     :hint => advice.give_hint()
+    :show_ways => showing.toggle()
+    :step_way(distance) => showing.step(distance)
     :undo => game.undo_move()
     :redo => game.redo_move()
   }

@@ -1,11 +1,9 @@
 import test_tabs { BrowserTab, css, open_tab }
-import ./playing { drawn_field, open_field, point_at_plot, selected_sign, solve_kitchen_plot }
+import ./playing {
+  caption, drawn_field, open_field, point_at_plot, press_all, selected_sign, solve_kitchen_plot,
+}
 
 with test_tabs
-
-fn press_all(tab: BrowserTab, presses: Str) {
-  for press in presses.words() { tab.press(press) }
-}
 
 test "the arrows stop at the hedge, and S and X mark the cursor's plot" {
   tab = open_tab("/")
@@ -68,7 +66,7 @@ test "a held key acts once, unless it steps through the field or the history" {
   tab = open_field("Cross Close")
   for command in commands {
     if command.id is :move(_) | :along(_) | :undo | :redo { continue }
-    if command.id is :nudge { continue }  // It leaves the furrow, so it has its own test below.
+    if command.id is :nudge | :show_ways | :step_way(_) { continue }  // These have tests below.
     expect not repeats(tab, command.keys)
   }
 
@@ -86,6 +84,14 @@ test "a held N nudges once" {
   tab.press("t")
   tab.key_repeat("n")
   expect tab.count(css(".advice")) == 1 and selected_sign(tab) != nudged
+}
+
+test "a held W switches once, and held brackets go on stepping" {
+  tab = open_tab("/")
+  tab.press("t")
+  expect not repeats(tab, "w") and repeats(tab, "[")
+  expect caption(tab) == "Way 5 of 6, from B"
+  expect repeats(tab, "]")
 }
 
 // Holds a key, which has to do something, and says whether its first repeat does more.

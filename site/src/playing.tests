@@ -167,6 +167,10 @@ pub fn hex_at(tab: BrowserTab, canvas: Str, pixel: Point) -> Text {
   "#{color.r.hex(2)}{color.g.hex(2)}{color.b.hex(2)}"
 }
 
+pub fn press_all(tab: BrowserTab, presses: Str) {
+  for press in presses.words() { tab.press(press) }
+}
+
 pub fn solve_kitchen_plot(tab: BrowserTab) {
   drag_over(tab, [(0, 0), (0, 3), (2, 3)])
   drag_over(tab, [(1, 1), (3, 1), (3, 2)])
@@ -183,4 +187,20 @@ pub fn open_field(name: Str) -> BrowserTab {
   tab = open_tab("/")
   visit_field(tab, name)
   tab
+}
+
+// Opens the Kitchen Plot, and shows the ways of its north–south 5 1.
+pub fn show_five_one() -> BrowserTab {
+  tab = open_tab("/")
+  tab.press("t")
+  tab.click("Show ways")
+  tab
+}
+
+pub fn caption(tab: BrowserTab) -> Text { tab.texts(css(".caption")).join("") }
+
+// The way's plots, as a screen reader is told them.
+pub fn spoken_way(tab: BrowserTab) -> Text {
+  spoken = tab.texts(css(".ways [aria-live] .sr-only")).join("").replace("From A to B: ", "")
+  spoken.replace("sown", "#").replace("bare", "x").replace(", ", "")
 }

@@ -3,6 +3,7 @@
   display: grid;
   gap: 0.4rem;
   padding-block: 0.75rem;
+  container-type: inline-size;
 }
 
 header {

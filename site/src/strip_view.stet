@@ -8,6 +8,7 @@ import ./plot_canvas { Pixels, PlotCanvas }
 import ./rules/runs { End }
 import ./selection
 import ./sprouting
+import ./ways_view { WaysView }
 import ./words { describe_furrow, spell_marks, team_name }
 
 var pixels = Pixels {}
@@ -61,6 +62,7 @@ pub view StripView() {
         on.resize={@pixels = value}
       />
     </div>
+    <WaysView/>
   </section>
 }
 

@@ -4,6 +4,8 @@ import ./rules/land { Land }
 import ./rules/nudges { Nudge }
 import ./rules/placements { Mark, placements }
 import ./rules/plowing { Team }
+import ./rules/runs { End }
+import ./rules/ways { Way }
 
 pub table team_name(team: Team) -> Str {
   :east_west   => "East–west"
@@ -56,4 +58,16 @@ table agreement(count: Int) -> Str {
 
 pub fn explain_mistake(furrow: Furrow) -> Text {
   "There’s a wrong mark in the furrow listed {spell_list(furrow.list)}. Find it before you go on."
+}
+
+pub fn describe_way(way: Way, position: Int, count: Int) -> Text {
+  start = way.start?.letter else "either end"
+  "Way {(position + 1).with_commas()} of {count.with_commas()}, from {start}"
+}
+
+// No way is shown, so any that fit the marks are from the end that isn't noted.
+pub fn explain_no_way(fitting: [Way]) -> Text {
+  other = fitting.first()?.start else return "No way fits these marks"
+  noted = if other == :a { End.b } else { End.a }
+  "No way from {noted.letter}, but {fitting.size.with_noun("is", "are")} left from {other.letter}"
 }

@@ -14,3 +14,4 @@ expect explained([2, 1], "#x...", 1)
   == "The list 2 1 can’t start at A any more, and fits 2 ways from B. Both agree on the ringed plot."
 
 expect describe_furrow(1, 0) == "1 plot, no turns"
+expect explain_no_way([Way { line: [true], start: :b }]) == "No way from A, but 1 is left from B"

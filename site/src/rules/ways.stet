@@ -5,6 +5,8 @@ import ./runs { End, stretches }
 // The line runs from A to B. It has no start if its list reads the same from either end.
 pub data Way { line: List<Bool>, start: End? }
 
+pub fn Way.marks(self) -> List<Mark> { @line.map(is_sown => if is_sown { Mark.sown } else { :bare }) }
+
 // Those from A come first. Within an end, a way comes earlier if its runs lie nearer that end.
 pub fn all_ways(list: [Int], marks: [Mark]) -> List<Way> {
   // Each placement is there just once, and nothing else is.

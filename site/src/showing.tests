@@ -1,0 +1,138 @@
+import test_tabs { BrowserTab, css, open_tab }
+import ./playing {
+  caption, drag_along_strip, drag_over, open_field, press_all, show_five_one, solve_kitchen_plot,
+  spoken_way, visit_field,
+}
+
+with test_tabs
+
+// The caption, and the way that goes with it.
+fn shown(tab: BrowserTab) -> Text { "{caption(tab)}: {spoken_way(tab)}" }
+
+test "stepping goes through the ways from A and then from B, and wraps around" {
+  tab = show_five_one()
+  for way in [
+    "Way 1 of 6, from A: #####x#x", "Way 2 of 6, from A: #####xx#", "Way 3 of 6, from A: x#####x#",
+    "Way 4 of 6, from B: x#x#####", "Way 5 of 6, from B: #xx#####", "Way 6 of 6, from B: #x#####x",
+  ] {
+    expect shown(tab) == way
+    tab.click("Next way")
+  }
+
+  expect caption(tab) == "Way 1 of 6, from A"
+  tab.click("Previous way")
+  expect caption(tab) == "Way 6 of 6, from B"
+}
+
+test "a noted start narrows the ways, and if it leaves none, the caption counts the other end's" {
+  tab = show_five_one()
+  press_all(tab, "] ] b")
+  expect shown(tab) == "Way 1 of 3, from B: x#x#####"
+  drag_along_strip(tab, 0, 1)
+  press_all(tab, "] [")
+  expect shown(tab) == "No way from B, but 2 are left from A: "
+  expect tab.is_disabled("Next way") and tab.is_disabled("Previous way")
+  tab.press("b")
+  expect shown(tab) == "Way 1 of 2, from A: #####x#x"
+}
+
+test "the ways follow a wrong mark, with no word of it until a nudge" {
+  tab = show_five_one()
+  tab.press("x")
+  expect shown(tab) == "Way 1 of 2, from A: x#####x#"
+  tab.press("]")
+  expect shown(tab) == "Way 2 of 2, from B: x#x#####"
+  expect tab.count(css(".advice")) == 0
+  tab.press("n")
+  expect tab.is_visible("Rub out wrong marks")
+  press_all(tab, "t . . . x")
+  expect shown(tab) == "No way fits these marks: "
+  tab.press("a")
+  expect caption(tab) == "No way fits these marks"
+}
+
+test "a list that reads the same from both ends keeps its ways when a start is noted" {
+  tab = open_field("The Horseshoe")
+  for presses in ["n w", "] b"] {
+    press_all(tab, presses)
+    expect shown(tab) == "Way 1 of 5, from either end: ###x##x##x###x"
+  }
+}
+
+test "the last of thousands of ways is one step back from the first" {
+  tab = open_field("World's End")
+  tab.click("North–south furrow: 1 2 1 1 2, open")
+  press_all(tab, "w [")
+  expect shown(tab) == "Way 4,004 of 4,004, from B: ##x#x#x##x#xxxxxxxxx"
+}
+
+test "a change of furrow, marks or note goes back to way 1, and stays there if it's taken back" {
+  tab = show_five_one()
+  for (change, back) in [("t", "t"), ("n", "t"), ("s", "ctrl+z"), ("a", "a"), ("w w", "")] {
+    press_all(tab, "] {change}")
+    expect caption(tab).starts_with("Way 1 of")
+    press_all(tab, back)
+    expect caption(tab) == "Way 1 of 6, from A"
+  }
+
+  press_all(tab, "] . down right")
+  expect caption(tab) == "Way 2 of 6, from A"
+}
+
+test "another tab's move goes back to way 1 just if it's in this furrow, even while this one is hidden" {
+  (tab, other) = (show_five_one(), open_tab("/"))
+  tab.press("]")
+  drag_over(other, [(3, 1)])
+  other.press("a")
+  expect caption(tab) == "Way 2 of 6, from A" and caption(other) == ""
+  press_all(other, "left left t")
+  for presses in ["s s", "b b"] {
+    tab.hide()
+    press_all(other, presses)
+    tab.show()
+    expect caption(tab) == "Way 1 of 6, from A"
+    tab.press("]")
+  }
+}
+
+test "it goes off with its key, a change of field or a reload" {
+  tab = show_five_one()
+  expect tab.attribute("Show ways", "aria-pressed") == "true"
+  match each(0, 1, 2) {
+    0 => tab.press("w")
+    1 => tab.reload()
+    else => {
+      visit_field(tab, "Goose Acre")
+      expect caption(tab) == ""
+      visit_field(tab, "Kitchen Plot")
+    }
+  }
+
+  expect shown(tab) == ": " and tab.attribute("Show ways", "aria-pressed") == "false"
+}
+
+test "it's unavailable in a sprouted field, and is as it was after an undo" {
+  tab = show_five_one()
+  solve_kitchen_plot(tab)
+  expect shown(tab) == ": " and tab.is_disabled("Show ways") and tab.is_disabled("Next way")
+  press_all(tab, "w ] ctrl+z")
+  expect caption(tab) == "Way 1 of 1, from A"
+}
+
+test "nudging, showing and stepping leave the work, Undo and Redo alone" {
+  tab = open_tab("/")
+  tab.press(each("s", "x"))  // The cross is a wrong mark.
+  earlier = tab.stored(:local, "diary")
+  tab.press("b")
+  later = tab.stored(:local, "diary")
+  tab.press("ctrl+z")
+  for press in "n w ] ] [ n w".words() {
+    tab.press(press)
+    expect tab.stored(:local, "diary") == earlier
+  }
+
+  tab.press("ctrl+shift+z")
+  expect tab.stored(:local, "diary") == later and tab.is_disabled("Redo")
+  press_all(tab, "ctrl+z ctrl+z")
+  expect tab.is_disabled("Undo") and tab.is_disabled("Start over")
+}
