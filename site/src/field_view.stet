@@ -9,6 +9,7 @@ import ./game
 import ./plot_canvas { Pixels, PlotCanvas }
 import ./rules/furrows { Furrow, standing }
 import ./selection
+import ./showing
 import ./sprouting
 import ./words { describe_plot, spell_list, team_name }
 
@@ -20,6 +21,7 @@ live focus = Focus {
   crossing: game.puzzle.furrows[selection.crossing],
   pointed: selection.pointed,
   ringed: advice.ringed,
+  way: showing.way,
 }
 
 task paint_scenery {

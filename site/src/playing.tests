@@ -204,3 +204,32 @@ pub fn spoken_way(tab: BrowserTab) -> Text {
   spoken = tab.texts(css(".ways [aria-live] .sr-only")).join("").replace("From A to B: ", "")
   spoken.replace("sown", "#").replace("bare", "x").replace(", ", "")
 }
+
+// The way that's drawn along the selected furrow, which has to be the same in the strip and the field.
+// It's read from the edge of each bed, where a mark doesn't reach.
+pub fn drawn_way(tab: BrowserTab) -> Text {
+  wait(50ms)
+  (land, furrow) = (shown_puzzle(tab).land, shown_furrow(tab))
+  (strip, field) = (strip_frame(tab), field_frame(tab))
+  var picture = ""
+  for at, plot in furrow.plots {
+    has_bed = is_violet(tab, "#strip", strip.pixel(at, 0, within: Point(0.5, 0.16)))
+    edge = if furrow.team == :east_west { Point(0.5, 0.16) } else { Point(0.16, 0.5) }
+    (column, row) = (land.column(plot), land.row(plot))
+
+    // At a turn, a sown run covers one of the two sides.
+    expect has_bed == [edge, Point(1.0 - edge.x, 1.0 - edge.y)].any(side => {
+      is_violet(tab, "#field", field.pixel(column, row, within: side))
+    })
+
+    picture.add(if has_bed { "#" } else { "x" })
+  }
+
+  picture
+}
+
+// The other team's dotted path may tint it.
+fn is_violet(tab: BrowserTab, canvas: Str, pixel: Point) -> Bool {
+  color = tab.color_at(css(canvas), pixel.x, pixel.y)
+  color.b > color.g + 40 and color.r > color.g
+}

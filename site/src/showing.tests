@@ -1,7 +1,7 @@
 import test_tabs { BrowserTab, css, open_tab }
 import ./playing {
-  caption, drag_along_strip, drag_over, open_field, press_all, show_five_one, solve_kitchen_plot,
-  spoken_way, visit_field,
+  caption, drag_along_strip, drag_over, drawn_field, drawn_strip, drawn_way, open_field, press_all,
+  show_five_one, solve_kitchen_plot, spoken_way, visit_field,
 }
 
 with test_tabs
@@ -135,4 +135,23 @@ test "nudging, showing and stepping leave the work, Undo and Redo alone" {
   expect tab.stored(:local, "diary") == later and tab.is_disabled("Redo")
   press_all(tab, "ctrl+z ctrl+z")
   expect tab.is_disabled("Undo") and tab.is_disabled("Start over")
+}
+
+test "the way is drawn in the strip and around the turn in the field, and isn't drawn as marks" {
+  tab = show_five_one()
+  expect drawn_way(tab) == "#####x#x"
+  tab.press("[")
+  expect drawn_way(tab) == "#x#####x"
+  expect drawn_strip(tab) == "........" and drawn_field(tab) == ".... .... .... ...."
+  tab.press("w")
+  expect drawn_way(tab) == "xxxxxxxx"
+}
+
+test "the way hides no mark, and isn't drawn once none is left" {
+  tab = show_five_one()
+  press_all(tab, "x . . s")
+  expect drawn_way(tab) == "x#####x#"
+  expect drawn_strip(tab) == "x.#....." and drawn_field(tab) == "x... .... #... ...."
+  press_all(tab, ". x")
+  expect drawn_way(tab) == "xxxxxxxx"
 }

@@ -7,6 +7,7 @@ import ./game
 import ./plot_canvas { Pixels, PlotCanvas }
 import ./rules/runs { End }
 import ./selection
+import ./showing
 import ./sprouting
 import ./ways_view { WaysView }
 import ./words { describe_furrow, spell_marks, team_name }
@@ -29,6 +30,7 @@ pub view StripView() {
       @start,
       selection.pointed,
       advice.ringed,
+      showing.way,
       sprouting.current,
       @pixels
 
@@ -38,7 +40,7 @@ pub view StripView() {
       harvest.draw_soil(pen, selection.furrow, @straightened.route())
       harvest.draw_growth(pen, selection.furrow, @straightened.route())
     } else {
-      @straightened.draw(pen, @marks, selection.pointed, advice.ringed)
+      @straightened.draw(pen, @marks, showing.way, selection.pointed, advice.ringed)
     }
 
     @straightened.draw_ends(pen, @start)

@@ -5,17 +5,18 @@ import ../rules/placements { Mark }
 import ../rules/plowing { Team }
 import ../rules/puzzle { Puzzle }
 import ../rules/runs { End }
+import ../rules/ways { Way }
 import ./geometry { Point, middle_of }
 import ./harvest { Harvest }
 import ./ox { draw_ox }
 import ./pen { Pen }
 import ./plots {
-  draw_cursor, draw_end, draw_marks, draw_ridge, draw_ring, draw_selected_ridge, team_glow,
+  draw_cursor, draw_end, draw_marks, draw_ridge, draw_ring, draw_selected_ridge, draw_way, team_glow,
 }
 import ./signs { number_size }
 
 // `crossing` is the other team's furrow through the plot that's pointed at.
-pub data Focus { selected: Furrow, crossing: Furrow, pointed: Int, ringed: List<Int> }
+pub data Focus { selected: Furrow, crossing: Furrow, pointed: Int, ringed: List<Int>, way: Way? }
 
 pub fn route_of(land: Land, furrow: Furrow) -> List<Point> {
   furrow.plots.map(plot => middle_of(land, plot))
@@ -27,6 +28,7 @@ pub fn draw_field(pen: Pen, puzzle: Puzzle, marks: [Mark], focus: Focus) {
   shown = puzzle.furrows.filter(furrow => furrow.team == team)
   for furrow in shown { draw_ridge(pen, route_of(land, furrow)) }
   draw_selected_ridge(pen, route_of(land, focus.selected), team)
+  if focus.way is some(way) { draw_way(pen, route_of(land, focus.selected), way) }
 
   crossing = route_of(land, focus.crossing)
   pen.line(crossing, 0.42, "{team_glow(team.other())}40")

@@ -3,10 +3,14 @@
 import ../rules/placements { Mark }
 import ../rules/plowing { Team }
 import ../rules/runs { End }
+import ../rules/ways { Way }
 import ./geometry { Point, noise }
 import ./pen { Pen }
 
 const ridge_width = 0.84
+
+// This matches --way in style.css.
+pub const way_color = "#6b4a9c"
 
 // These match the signs' colors in style.css.
 pub table team_color(team: Team) -> Str {
@@ -33,11 +37,25 @@ pub fn draw_ridge(pen: Pen, route: [Point], color: Str = "#6a482d") {
     pen.line(route, width - 0.06, color)
   }
 
+  draw_borders(pen, route)
+}
+
+fn draw_borders(pen: Pen, route: [Point]) {
   for at in 1..route.size {
     (from, to) = (route[at - 1], route[at])
     border = from.toward(to, 0.5)
     (x, y) = ((to.y - from.y) * 0.4, (to.x - from.x) * 0.4)
     pen.line([border.plus(x, y), border.plus(-x, -y)], 0.04, "#3f2a1bd0")
+  }
+}
+
+// A way's runs are violet beds with a pale rim. They go beneath the marks, and are wider than a sown
+// run, so that both can be seen.
+pub fn draw_way(pen: Pen, route: [Point], way: Way) {
+  for run in sown_runs(route, way.marks()) {
+    pen.line(run, 0.8, "#f3e9ff")
+    pen.line(run, 0.73, way_color)
+    draw_borders(pen, run)
   }
 }
 

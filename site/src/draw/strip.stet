@@ -4,11 +4,12 @@ import ../rules/land { Land }
 import ../rules/placements { Mark }
 import ../rules/plowing { turns }
 import ../rules/runs { End }
+import ../rules/ways { Way }
 import ./geometry { Area, Point }
 import ./ox { draw_ox }
 import ./pen { Pen }
 import ./plots {
-  draw_cursor, draw_end, draw_marks, draw_ring, draw_selected_ridge, sown_runs, team_color,
+  draw_cursor, draw_end, draw_marks, draw_ring, draw_selected_ridge, draw_way, sown_runs, team_color,
 }
 
 // `lettering` is the height of a number, in plots.
@@ -42,9 +43,10 @@ pub fn Strip.route(self) -> List<Point> {
 }
 
 // The marks are the furrow's own, from end A to end B.
-pub fn Strip.draw(self, pen: Pen, marks: [Mark], pointed: Int, ringed: [Int]) {
+pub fn Strip.draw(self, pen: Pen, marks: [Mark], way: Way?, pointed: Int, ringed: [Int]) {
   (route, team) = (@route(), @furrow.team)
   draw_selected_ridge(pen, route, team)
+  if way is some(shown) { draw_way(pen, route, shown) }
   draw_marks(pen, route, marks)
   for turn in @turns { draw_turn(pen, F64(turn)) }
   for at, plot in @furrow.plots {
