@@ -228,8 +228,22 @@ pub fn drawn_way(tab: BrowserTab) -> Text {
   picture
 }
 
+// A's row and then B's, in a strip that's wide enough for its smallest lettering. An end that's
+// ruled out has no plots in its row.
+pub fn drawn_rows(tab: BrowserTab) -> List<Text> {
+  wait(50ms)
+  (length, frame) = (shown_furrow(tab).plots.size, strip_frame(tab))
+  [1.41, 1.86].map(y => {
+    if hex_at(tab, "#strip", frame.pixel(0, 0, within: Point(0.2, y))) == "#000000" { return "" }
+    List.filled_by(length, at => {
+      if is_violet(tab, "#strip", frame.pixel(at, 0, within: Point(0.2, y))) { return "#" }
+      if is_violet(tab, "#strip", frame.pixel(at, 0, within: Point(0.5, y))) { "x" } else { "." }
+    }).join("")
+  })
+}
+
 // The other team's dotted path may tint it.
 fn is_violet(tab: BrowserTab, canvas: Str, pixel: Point) -> Bool {
   color = tab.color_at(css(canvas), pixel.x, pixel.y)
-  color.b > color.g + 40 and color.r > color.g
+  color.a > 127 and color.b > color.g + 40 and color.r > color.g
 }

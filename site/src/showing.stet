@@ -2,7 +2,7 @@
 import ./game
 import ./rules/placements { Mark }
 import ./rules/runs { End }
-import ./rules/ways { Way, all_ways, narrowed, stepped }
+import ./rules/ways { Way, agreed_from, all_ways, narrowed, stepped }
 import ./selection
 
 var is_switched_on = false
@@ -14,6 +14,9 @@ live noted = game.work.starts[selection.selected]
 // All that fit the marks, and those of them that the noted start leaves to step through.
 pub live fitting: List<Way> = if @is_on { all_ways(selection.furrow.list, @marks) } else { [] }
 pub live offered = narrowed(@fitting, @noted)
+
+// There's a row for each end, whichever is noted.
+pub live rows = End.all.map(end => (end, agreed_from(@fitting, end)))
 
 // A step only holds for the furrow, the marks and the note that it was taken with.
 data Subject { furrow: Int, marks: List<Mark>, noted: End? }

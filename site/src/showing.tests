@@ -1,7 +1,7 @@
 import test_tabs { BrowserTab, css, open_tab }
 import ./playing {
-  caption, drag_along_strip, drag_over, drawn_field, drawn_strip, drawn_way, open_field, press_all,
-  show_five_one, solve_kitchen_plot, spoken_way, visit_field,
+  caption, drag_along_strip, drag_over, drawn_field, drawn_rows, drawn_rulers, drawn_strip,
+  drawn_way, open_field, press_all, show_five_one, solve_kitchen_plot, spoken_way, visit_field,
 }
 
 with test_tabs
@@ -154,4 +154,35 @@ test "the way hides no mark, and isn't drawn once none is left" {
   expect drawn_strip(tab) == "x.#....." and drawn_field(tab) == "x... .... #... ...."
   press_all(tab, ". x")
   expect drawn_way(tab) == "xxxxxxxx"
+}
+
+test "each end's row shows what its ways agree on, whichever start is noted" {
+  tab = show_five_one()
+  for press in ["]", "b"] {
+    tab.press(press)
+    expect drawn_rows(tab) == [".####...", "...####."]
+  }
+
+  drag_along_strip(tab, 0, 1)
+  expect drawn_rows(tab) == ["#####x..", ""] and drawn_way(tab) == "xxxxxxxx"
+  expect tab.texts(css(".strip-canvas p")) == [
+    "In all the ways from A: sown, sown, sown, sown, sown, bare, undecided, undecided",
+    "B is ruled out",
+  ]
+}
+
+test "both rows are ruled out when no way fits" {
+  tab = show_five_one()
+  press_all(tab, "x . . . x")
+  expect drawn_rows(tab) == ["", ""]
+  expect tab.texts(css(".strip-canvas p")) == ["A is ruled out", "B is ruled out"]
+}
+
+test "a symmetric list has two rows alike, which give way to the rulers again" {
+  tab = open_field("The Horseshoe")
+  press_all(tab, "n w b")
+  expect drawn_rows(tab) == [".##..#..#..##.", ".##..#..#..##."]
+  expect drawn_way(tab) == "###x##x##x###x"
+  press_all(tab, "b w")
+  expect drawn_rulers(tab) == ["###.##.##.###.", ".###.##.##.###"]
 }

@@ -10,7 +10,7 @@ import ./selection
 import ./showing
 import ./sprouting
 import ./ways_view { WaysView }
-import ./words { describe_furrow, spell_marks, team_name }
+import ./words { describe_furrow, describe_row, spell_marks, team_name }
 
 var pixels = Pixels {}
 live straightened = Strip(game.puzzle.land, selection.furrow, @pixels.width)
@@ -30,6 +30,7 @@ pub view StripView() {
       @start,
       selection.pointed,
       advice.ringed,
+      showing.is_on,
       showing.way,
       sprouting.current,
       @pixels
@@ -44,6 +45,11 @@ pub view StripView() {
     }
 
     @straightened.draw_ends(pen, @start)
+    if showing.is_on {
+      for (end, agreed) in showing.rows { @straightened.draw_row(pen, end, agreed) }
+    } else {
+      @straightened.draw_rulers(pen, @start)
+    }
   }
 
   <section class="strip parchment {selection.team.name}">
@@ -63,6 +69,11 @@ pub view StripView() {
         plots={[selection.furrow.plots.map(plot => some(plot))]}
         on.resize={@pixels = value}
       />
+      if showing.is_on {
+        for (end, agreed) in showing.rows key end {
+          <p class="sr-only">{describe_row(end, agreed)}</p>
+        }
+      }
     </div>
     <WaysView/>
   </section>

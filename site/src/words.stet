@@ -71,3 +71,9 @@ pub fn explain_no_way(fitting: [Way]) -> Text {
   noted = if other == :a { End.b } else { End.a }
   "No way from {noted.letter}, but {fitting.size.with_noun("is", "are")} left from {other.letter}"
 }
+
+pub fn describe_row(end: End, agreed: List<Mark>?) -> Text {
+  row = agreed else return "{end.letter} is ruled out"
+  plots = row.map(mark => if mark == :blank { "undecided" } else { "{mark.name}" })
+  "In all the ways from {end.letter}: {plots.join(", ")}"
+}

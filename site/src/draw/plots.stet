@@ -69,7 +69,7 @@ pub fn draw_marks(pen: Pen, route: [Point], marks: [Mark]) {
   for at, mark in marks {
     match mark {
       :sown => draw_seeds(pen, route[at])
-      :bare => draw_cross(pen, route[at])
+      :bare => draw_cross(pen, route[at], "#e6d5b8")
       :blank => {}
     }
   }
@@ -94,9 +94,9 @@ pub fn draw_seeds(pen: Pen, middle: Point) {
   }
 }
 
-fn draw_cross(pen: Pen, middle: Point) {
+pub fn draw_cross(pen: Pen, middle: Point, color: Str) {
   for slope in [-0.13, 0.13] {
-    pen.line([middle.plus(-0.13, slope), middle.plus(0.13, -slope)], 0.075, "#e6d5b8")
+    pen.line([middle.plus(-0.13, slope), middle.plus(0.13, -slope)], 0.075, color)
   }
 }
 

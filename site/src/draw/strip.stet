@@ -9,7 +9,7 @@ import ./geometry { Area, Point }
 import ./ox { draw_ox }
 import ./pen { Pen }
 import ./plots {
-  draw_cursor, draw_end, draw_marks, draw_ring, draw_selected_ridge, draw_way, sown_runs, team_color,
+  draw_cross, draw_cursor, draw_end, draw_marks, draw_ring, draw_selected_ridge, draw_way, sown_runs, team_color, way_color,
 }
 
 // `lettering` is the height of a number, in plots.
@@ -64,7 +64,7 @@ fn Strip.run_labels(self, marks: [Mark]) -> List<(Text, F64)> {
   sown_runs(@route(), marks).map(run => ("{run.size}", run[0].toward(run[run.size - 1], 0.5).x))
 }
 
-// Once the player has noted a start, an ox stands there, and the other end's ruler fades.
+// Once the player has noted a start, an ox stands there.
 pub fn Strip.draw_ends(self, pen: Pen, start: End?) {
   team = @furrow.team
   for end in End.all {
@@ -74,10 +74,19 @@ pub fn Strip.draw_ends(self, pen: Pen, start: End?) {
     } else {
       draw_end(pen, spot, end, team, 0.2 + 0.45 * @lettering)
     }
-
-    @draw_ruler(pen, end, if start is none or start == end { team_color(team) } else { "#cfc3a8" })
   }
 }
+
+// Once the player has noted a start, the other end's ruler fades.
+pub fn Strip.draw_rulers(self, pen: Pen, start: End?) {
+  for end in End.all {
+    is_faded = start is not none and start != end
+    @draw_ruler(pen, end, if is_faded { "#cfc3a8" } else { team_color(@furrow.team) })
+  }
+}
+
+// How far down an end's ruler or row lies.
+fn Strip.level(self, end: End) -> F64 { 1.2 + @lettering * (if end == :a { 0.7 } else { 2.2 }) }
 
 fn Strip.from_end(self, end: End, distance: F64) -> F64 {
   if end == :a { distance } else { @length() - distance }
@@ -93,7 +102,7 @@ fn draw_turn(pen: Pen, x: F64) {
 
 // A ruler is the list drawn to scale, packed as tightly as it will go against one end.
 fn Strip.draw_ruler(self, pen: Pen, start: End, color: Str) {
-  y = 1.2 + @lettering * (if start == :a { 0.7 } else { 2.2 })
+  y = @level(start)
   var distance = 0.0
   for run in @furrow.list {
     near = @from_end(start, distance + 0.06)
@@ -105,4 +114,21 @@ fn Strip.draw_ruler(self, pen: Pen, start: End, color: Str) {
 
   arrow = if start == :a { "→" } else { "←" }
   pen.label(arrow, Point(@from_end(start, -end_room / 2.0), y), 1.2 * @lettering, color)
+}
+
+// A row has a block where all of an end's ways are sown, and a cross where all are bare.
+pub fn Strip.draw_row(self, pen: Pen, end: End, agreed: List<Mark>?) {
+  y = @level(end)
+  row = agreed else {
+    pen.label("{end.letter} is ruled out", Point(@length() / 2.0, y), @lettering, way_color)
+    return
+  }
+
+  pen.label(end.letter, Point(@from_end(end, -end_room / 2.0), y), @lettering, way_color)
+  for at, mark in row {
+    middle = Point(F64(at) + 0.5, y)
+    color = if mark == :sown { "{way_color}ff" } else { "{way_color}20" }
+    pen.bar(middle.plus(-0.44, 0.0), middle.plus(0.44, 0.0), 1.25 * @lettering, color)
+    if mark == :bare { pen.placed(middle, 0.0, 2.6 * @lettering, () => draw_cross(pen, Point(0.0, 0.0), way_color)) }
+  }
 }

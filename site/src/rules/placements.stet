@@ -108,7 +108,7 @@ pub fn agreed_marks(list: [Int], marks: [Mark]) -> List<Mark>? {
   List.filled_by(marks.size, at => common_mark(lines, at))
 }
 
-fn common_mark(lines: [List<Bool>], at: Int) -> Mark {
+pub fn common_mark(lines: [List<Bool>], at: Int) -> Mark {
   if lines.all(line => line[at]) { return :sown }
   if lines.all(line => not line[at]) { :bare } else { :blank }
 }

@@ -1,11 +1,13 @@
 // A furrow's placements as the player steps through them. Nothing here is given the answer.
-import ./placements { Mark, Placements, fits, is_placement, placements }
+import ./placements { Mark, Placements, common_mark, fits, is_placement, placements }
 import ./runs { End, stretches }
 
 // The line runs from A to B. It has no start if its list reads the same from either end.
 pub data Way { line: List<Bool>, start: End? }
 
-pub fn Way.marks(self) -> List<Mark> { @line.map(is_sown => if is_sown { Mark.sown } else { :bare }) }
+pub fn Way.marks(self) -> List<Mark> {
+  @line.map(is_sown => if is_sown { Mark.sown } else { :bare })
+}
 
 // Those from A come first. Within an end, a way comes earlier if its runs lie nearer that end.
 pub fn all_ways(list: [Int], marks: [Mark]) -> List<Way> {
@@ -35,6 +37,14 @@ pub fn narrowed(ways: [Way], noted: End?) -> List<Way> {
   ways.filter(way => noted is none or way.start is none or way.start == noted)
 }
 
+// What all of one end's ways say of each plot. A plot is blank where two of them differ, and the
+// result is none if that end is ruled out.
+pub fn agreed_from(ways: [Way], end: End) -> List<Mark>? {
+  lines = narrowed(ways, end).map(way => way.line)
+  first = try lines.first()
+  List.filled_by(first.size, at => common_mark(lines, at))
+}
+
 // The position that's `distance` ways further on, which wraps around at both ends.
 pub fn stepped(position: Int, distance: Int, count: Int) -> Int {
   require 0 <= position < count
@@ -50,13 +60,31 @@ pub fn stepped(position: Int, distance: Int, count: Int) -> Int {
   (position + distance).floor_mod(count)
 }
 
+spec fn lies_from(end: End, line: [Bool], list: [Int], marks: [Mark]) -> Bool {
+  fits(line, marks) and stretches(line) == if end == :a { list } else { list.reversed() }
+}
+
 // There's a step for every way that the marks and the noted start allow, once, and for nothing
 // else.
 pub proof fn the_ways_to_step_through(list: [Int], marks: [Mark], noted: End?, line: List<Bool>) {
   spec offered = narrowed(all_ways(list, marks), noted)
-  spec is_from_a = noted != :b and stretches(line) == list
-  spec is_from_b = noted != :a and stretches(line) == list.reversed()
-  claim (any way in offered { way.line == line })
-    == (fits(line, marks) and (is_from_a or is_from_b))
+  claim (any way in offered { way.line == line }) == (any end: End {
+    (noted is none or noted == end) and lies_from(end, line, list, marks)
+  })
+
   claim offered.all_distinct(way => way.line)
+}
+
+// An end is ruled out just when no way lies from it. Otherwise its row leaves a plot open to just
+// what some way from that end does with it.
+pub proof fn an_ends_row(list: [Int], marks: [Mark], end: End, at: Int, is_sown: Bool) {
+  require 0 <= at < marks.size
+
+  spec found = agreed_from(all_ways(list, marks), end)
+  claim (found is none) == (every line: List<Bool> { not lies_from(end, line, list, marks) })
+  claim if found is some(row) {
+    row.size == marks.size
+      and row[at].allows(is_sown)
+        == (any line: List<Bool> { lies_from(end, line, list, marks) and line[at] == is_sown })
+  }
 }

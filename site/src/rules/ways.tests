@@ -22,6 +22,12 @@ test "a list that reads the same from both ends has each way once, whichever sta
     == [way("#x#x", none), way("#xx#", none), way("x#x#", none)]
 }
 
+test "each end's row has what its own ways agree on" {
+  expect agreed_from(all_ways([5, 1], marks("........")), :b) == marks("...####.")
+  expect agreed_from(all_ways([5, 1], marks("##......")), :a) == marks("#####x..")
+  expect agreed_from(all_ways([5, 1], marks("##......")), :b) is none
+}
+
 expect all_ways([], marks("..")) == [way("xx", none)]
 expect [stepped(0, -1, 6), stepped(2, 1, 6), stepped(5, 1, 6), stepped(0, 1, 1)] == [5, 3, 0, 0]
 
