@@ -114,6 +114,7 @@ table Move       | leaves: Str {
   cross_key      | "x... ...."
   note_start     | "#... ...."
   hint           | "#.#. #.#."
+  sow_way        | "#### #x#x"
   rub_out        | "#... ...."
   undo           | ".... ...."
   redo           | "#... ...."
@@ -124,6 +125,7 @@ fn Move.ready_tab(self) -> BrowserTab {
   tab = open_tab("/")
   drag_over(tab, [(0, 0)])
   if self == :redo { tab.click("Undo") }
+  if self == :sow_way { tab.press("w") }
   if self == :rub_out {
     drag_over(tab, [(1, 0)])
     tab.click("Hint")
@@ -140,6 +142,7 @@ fn Move.make(self, tab: BrowserTab) {
     :cross_key => tab.press("x")
     :note_start => tab.press("a")
     :hint => tab.press("h")
+    :sow_way => tab.press("p")
     :rub_out => tab.press_in("Rub out wrong marks", "enter")
     :undo => tab.press("ctrl+z")
     :redo => tab.press("ctrl+shift+z")

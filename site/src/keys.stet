@@ -18,6 +18,7 @@ pub type Action =
   | hint
   | show_ways
   | step_way(Int)
+  | sow_way
   | undo
   | redo
 
@@ -30,6 +31,7 @@ pub const commands: List<Command<Action>> = [
   Command { id: :show_ways, label: "Show ways", keys: "w" },
   Command { id: :step_way(-1), label: "Previous way", keys: "[" },
   Command { id: :step_way(1), label: "Next way", keys: "]" },
+  Command { id: :sow_way, label: "Sow this way", keys: "p" },
   Command { id: :note_start(:a), label: "Starts at A", keys: "a" },
   Command { id: :note_start(:b), label: "Starts at B", keys: "b" },
   Command { id: :along(-1), label: "Step toward A", keys: "," },
@@ -68,6 +70,7 @@ fn perform(chosen: Action) {
     :hint => advice.give_hint()
     :show_ways => showing.toggle()
     :step_way(distance) => showing.step(distance)
+    :sow_way => showing.sow_way()
     :undo => game.undo_move()
     :redo => game.redo_move()
   }

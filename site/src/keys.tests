@@ -66,7 +66,7 @@ test "a held key acts once, unless it steps through the field or the history" {
   tab = open_field("Cross Close")
   for command in commands {
     if command.id is :move(_) | :along(_) | :undo | :redo { continue }
-    if command.id is :nudge | :show_ways | :step_way(_) { continue }  // These have tests below.
+    if command.id is :nudge | :show_ways | :step_way(_) | :sow_way { continue }  // See below.
     expect not repeats(tab, command.keys)
   }
 
@@ -92,6 +92,16 @@ test "a held W switches once, and held brackets go on stepping" {
   expect not repeats(tab, "w") and repeats(tab, "[")
   expect caption(tab) == "Way 5 of 6, from B"
   expect repeats(tab, "]")
+}
+
+test "a held P doesn't go on to sow the next furrow that's selected" {
+  tab = open_tab("/")
+  tab.press("w")
+  tab.key_down("p")
+  tab.press("t")
+  tab.key_repeat("p")
+  expect tab.is_enabled("Sow this way")
+  expect drawn_field(tab) == "#### #x#x .... ...."
 }
 
 // Holds a key, which has to do something, and says whether its first repeat does more.

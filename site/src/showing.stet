@@ -48,3 +48,9 @@ pub fn step(distance: Int) {
     @stepped_to = (@subject, stepped(@position, distance, @offered.size))
   }
 }
+
+pub fn sow_way() {
+  if @way is some(way) {
+    game.set_marks(way.sown_in(selection.furrow, game.work.marks))
+  }
+}

@@ -29,9 +29,10 @@ test "a noted start narrows the ways, and if it leaves none, the caption counts 
   press_all(tab, "] ] b")
   expect shown(tab) == "Way 1 of 3, from B: x#x#####"
   drag_along_strip(tab, 0, 1)
-  press_all(tab, "] [")
+  press_all(tab, "] [ p")
   expect shown(tab) == "No way from B, but 2 are left from A: "
   expect tab.is_disabled("Next way") and tab.is_disabled("Previous way")
+  expect tab.is_disabled("Sow this way") and drawn_strip(tab) == "##......"
   tab.press("b")
   expect shown(tab) == "Way 1 of 2, from A: #####x#x"
 }
@@ -185,4 +186,41 @@ test "a symmetric list has two rows alike, which give way to the rulers again" {
   expect drawn_way(tab) == "###x##x##x###x"
   press_all(tab, "b w")
   expect drawn_rulers(tab) == ["###.##.##.###.", ".###.##.##.###"]
+}
+
+test "sowing a way is one move, which is saved and can be undone, even if it's wrong" {
+  tab = show_five_one()
+  press_all(tab, "] ] ]")
+  tab.click("Sow this way")
+  expect drawn_strip(tab) == "x#x#####" and drawn_field(tab) == "x#.. ##.. x#.. ##.."
+  expect caption(tab) == "Way 1 of 1, from B"
+  press_all(tab, "p ctrl+z")  // With no blank left, there's no second move to undo.
+  expect drawn_field(tab) == ".... .... .... ...." and tab.is_disabled("Undo")
+  expect caption(tab) == "Way 1 of 6, from A"
+  tab.click("Redo")
+  tab.reload()
+  expect drawn_field(tab) == "x#.. ##.. x#.. ##.."
+}
+
+test "sowing ways can solve the field, and then none is drawn" {
+  tab = show_five_one()
+  tab.press("p")
+  tab.click("North–south furrow: 1 2 2, open")
+  expect drawn_way(tab) == "#x##x##x"
+  tab.press("p")
+  expect tab.is_visible("Kitchen Plot has sprouted!") and tab.is_disabled("Sow this way")
+  expect drawn_way(tab) == "xxxxxxxx"
+}
+
+test "no way can be sown while Show ways is off" {
+  tab = open_tab("/")
+  tab.press("p")
+  expect tab.is_disabled("Sow this way") and tab.is_disabled("Start over")
+}
+
+test "the keys still work after the button that has the focus becomes unavailable" {
+  tab = show_five_one()
+  tab.click("Next way")
+  press_all(tab, "w w [")
+  expect caption(tab) == "Way 6 of 6, from B"
 }

@@ -17,6 +17,9 @@ pub view WaysView() {
     <StepButton label="Previous way" distance={-1}/>
     <Caption/>
     <StepButton label="Next way" distance={1}/>
+    <button disabled={showing.way is none} on.click={showing.sow_way()}>
+      <Icon name={icons.sprout}/>"Sow this way"
+    </button>
   </div>
 }
 

@@ -1,4 +1,5 @@
 // A furrow's placements as the player steps through them. Nothing here is given the answer.
+import ./furrows { Furrow }
 import ./placements { Mark, Placements, common_mark, fits, is_placement, placements }
 import ./runs { End, stretches }
 
@@ -7,6 +8,29 @@ pub data Way { line: List<Bool>, start: End? }
 
 pub fn Way.marks(self) -> List<Mark> {
   @line.map(is_sown => if is_sown { Mark.sown } else { :bare })
+}
+
+// The field's marks, with each of the furrow's blank plots sown or crossed off as this way has it.
+pub fn Way.sown_in(self, furrow: Furrow, marks: [Mark]) -> List<Mark> {
+  require furrow.lies_within(marks.size) and @line.size == furrow.plots.size
+  claim result.size == marks.size
+  claim every at, plot in furrow.plots {
+    if marks[plot] == :blank and furrow.plots.all_distinct(other => other) {
+      result[plot] == if @line[at] { Mark.sown } else { :bare }
+    }
+  }
+
+  // No mark is lost, and none is made outside the furrow.
+  claim every plot, mark in marks {
+    if mark != :blank or not furrow.plots.has(plot) { result[plot] == mark }
+  }
+
+  var sown: List<Mark> = marks
+  for at, mark in @marks() {
+    if marks[furrow.plots[at]] == :blank { sown[furrow.plots[at]] = mark }
+  }
+
+  sown
 }
 
 // Those from A come first. Within an end, a way comes earlier if its runs lie nearer that end.
