@@ -69,3 +69,21 @@ dialog.titled header {
 
   .parchment { padding: 0.6rem; }
 }
+
+/* A short, wide screen has no room below the field, so everything else goes beside it. */
+@media (max-height: 34rem) and (min-width: 40rem) {
+  .page {
+    grid-template:
+      "field masthead" auto
+      "field strip" auto
+      "field controls" minmax(5rem, 1fr)
+      / minmax(0, 4fr) minmax(0, 5fr);
+    gap: 0.3rem 0.5rem;
+    height: 100dvh;
+    min-height: 20rem;
+    padding: 0.3rem;
+  }
+
+  .parchment { padding: 0.3rem 0.6rem; font-size: 0.875rem; }
+  .parchment button { min-height: 2.1rem; }
+}

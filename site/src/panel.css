@@ -53,6 +53,13 @@ h1 {
   padding-inline: 0.4rem;
 }
 
+/* A touch screen's larger buttons don't fit across the side panel, or the smallest phone. */
+@media (pointer: coarse) and (width > 52rem) and (height > 34rem), (max-width: 22rem) {
+  .moves { flex-wrap: wrap; }
+  .moves > button { flex-grow: 1; }
+  .nudge, .hint { flex-basis: 45%; }
+}
+
 .guidance, .advice {
   display: grid;
   align-content: start;
@@ -79,4 +86,27 @@ h1 {
     grid-template-areas: "title fields" "place fields";
     row-gap: 0.1rem;
   }
+}
+
+/* On a short, wide screen they go above and below the strip too, and the controls scroll. */
+@media (max-height: 34rem) and (min-width: 40rem) {
+  .panel { display: contents; }
+  h1 { font-size: 1.1rem; }
+  h2 { font-size: 0.95rem; }
+
+  .masthead {
+    grid-area: masthead;
+    grid-template: "title place fields" / auto 1fr auto;
+  }
+
+  .controls { grid-area: controls; gap: 0.3rem; }
+  .advice { padding: 0.3rem 0.6rem; }
+}
+
+/* On both, the tools and the teams share a row, which keeps a nudge's words in sight. */
+@media (max-width: 52rem), (max-height: 34rem) {
+  .controls { display: flex; flex-wrap: wrap; align-content: start; }
+  .controls > * { flex: 1 1 100%; }
+  .controls > .segmented { flex-basis: auto; }
+  .segmented > button { flex-basis: auto; gap: 0.2rem; padding-inline: 0.25rem; font-size: 0.8rem; }
 }

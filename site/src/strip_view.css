@@ -36,3 +36,10 @@ h3 { color: var(--team); }
   .start { padding-inline: 0.5rem; font-size: 0.85rem; }
   .strip-canvas { height: 5.25rem; }
 }
+
+@media (max-height: 34rem) and (min-width: 40rem) {
+  .strip { gap: 0.1rem; padding-block: 0.3rem; }
+  header { justify-content: space-between; gap: 0.25rem; }
+  h3 { display: none; }
+  .strip-canvas { height: 4.75rem; }
+}

@@ -13,7 +13,7 @@
 
 .telling {
   position: relative;
-  flex: 0 0 17rem;
+  flex: 0 0 20em;
   min-height: 1lh;
   color: var(--way);
   font-weight: 600;
@@ -24,7 +24,7 @@
 p { margin: 0; }
 
 /* Without room for one row, the caption goes above the buttons. */
-@container (max-width: 40rem) {
+@container (max-width: 46rem) {
   .telling { flex-basis: 100%; order: -1; }
   button:not(.icon) { padding-inline: 0.5rem; font-size: 0.85rem; }
 }
