@@ -48,7 +48,8 @@ pub view StripView() {
     if showing.is_on {
       for (end, agreed) in showing.rows { @straightened.draw_row(pen, end, agreed) }
     } else {
-      @straightened.draw_rulers(pen, @start)
+      crops = sprouting.current.map(harvest => selection.furrow.straighten(harvest.sowing))
+      @straightened.draw_rulers(pen, @start, crops)
     }
   }
 

@@ -96,3 +96,17 @@ test "the strip's plots are drawn where a click finds them, after the window get
   tab.resize(1280, 560)
   expect drawn_strip(tab) == "......##"
 }
+
+test "in a sprouted field, the true start's ruler lies under its crops" {
+  tab = open_field("The Horseshoe")
+  tab.set_reduced_motion(true)
+  expect drawn_rulers(tab) == ["##.##.#..", "..#.##.##"]
+  tab.press("w")  // The rulers come back in place of its rows.
+  while tab.is_enabled("Hint") { tab.press("h") }
+  tab.click("East–west furrow: 2 2 1, matched")
+  expect drawn_rulers(tab) == [".........", "#.##...##"]
+
+  // This one may have started at either end.
+  tab.click("East–west furrow: 3 2 2 3, matched")
+  expect drawn_rulers(tab) == ["###.##..##.###", "###.##..##.###"]
+}

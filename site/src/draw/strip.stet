@@ -3,7 +3,7 @@ import ../rules/furrows { Furrow }
 import ../rules/land { Land }
 import ../rules/placements { Mark }
 import ../rules/plowing { turns }
-import ../rules/runs { End }
+import ../rules/runs { End, matches_from }
 import ../rules/ways { Way }
 import ./geometry { Area, Point }
 import ./ox { draw_ox }
@@ -77,11 +77,12 @@ pub fn Strip.draw_ends(self, pen: Pen, start: End?) {
   }
 }
 
-// Once the player has noted a start, the other end's ruler fades.
-pub fn Strip.draw_rulers(self, pen: Pen, start: End?) {
+// Once the player has noted a start, the other end's ruler fades. `crops` is the furrow's sown
+// plots, if its field has sprouted.
+pub fn Strip.draw_rulers(self, pen: Pen, start: End?, crops: List<Bool>?) {
   for end in End.all {
     is_faded = start is not none and start != end
-    @draw_ruler(pen, end, if is_faded { "#cfc3a8" } else { team_color(@furrow.team) })
+    @draw_ruler(pen, end, crops, if is_faded { "#cfc3a8" } else { team_color(@furrow.team) })
   }
 }
 
@@ -100,16 +101,20 @@ fn draw_turn(pen: Pen, x: F64) {
   pen.disc(Point(x - 0.03, 0.95), 0.06, "#5f9140")
 }
 
-// A ruler is the list drawn to scale, packed as tightly as it will go against one end.
-fn Strip.draw_ruler(self, pen: Pen, start: End, color: Str) {
+// A ruler is the list drawn to scale, packed as tightly as it will go against one end. If the crops
+// read from that end, each run slides along to lie under its own.
+fn Strip.draw_ruler(self, pen: Pen, start: End, crops: List<Bool>?, color: Str) {
   y = @level(start)
-  var distance = 0.0
+  var grown = List<Bool>(), distance = 0
+  if crops is some(line) and matches_from(line, @furrow.list, start) { grown = line }
+  if start == :b { grown.reverse() }
   for run in @furrow.list {
-    near = @from_end(start, distance + 0.06)
-    far = @from_end(start, distance + F64(run) - 0.06)
+    while grown.get(distance) == false { distance += 1 }
+    near = @from_end(start, F64(distance) + 0.06)
+    far = @from_end(start, F64(distance + run) - 0.06)
     pen.bar(Point(near, y), Point(far, y), 1.25 * @lettering, "{color}30")
     pen.label("{run}", Point((near + far) / 2.0, y), @lettering, color)
-    distance += F64(run + 1)
+    distance += run + 1
   }
 
   arrow = if start == :a { "→" } else { "←" }
