@@ -39,8 +39,8 @@ test "hints finish a field in open country, and another takes its place" {
 test "a double click on a field's card opens the field, and sows nothing" {
   tab = open_tab("/")
   tab.click("Fields")
-  tab.double_click("Hare's Form")
-  expect field_name(tab) == "Hare's Form"
+  tab.double_click("Hungry Hill")
+  expect field_name(tab) == "Hungry Hill"
   expect tab.is_disabled("Start over")
 }
 
@@ -60,8 +60,8 @@ test "the second half of a double tap marks nothing, but a later tap there does"
   tab = open_tab("/")
   tab.click("Fields")
   wait(1s)
-  card = tab.bounding_box("Hare's Form")
-  tab.tap("Hare's Form")
+  card = tab.bounding_box("Hungry Hill")
+  tab.tap("Hungry Hill")
   for (pause, has_marked) in [(200ms, false), (400ms, true)] {
     wait(pause)
     field = tab.bounding_box(css("#field"))
