@@ -25,6 +25,13 @@ h3 small {
 .field:hover { background: #d5e5a6; }
 .field[aria-current="true"] { box-shadow: inset 0 0 0 3px #4d6b23; }
 
+.half-done {
+  padding-inline: 0.5rem;
+  border-radius: var(--radius);
+  color: var(--ink);
+  background: #f0c550;
+}
+
 canvas {
   width: 100%;
   aspect-ratio: 1;

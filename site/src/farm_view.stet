@@ -9,6 +9,7 @@ import ./draw/signs { hedged_area }
 import ./game
 import ./rules/farm { Place, fields }
 import ./rules/generator { Acreage }
+import ./rules/puzzle { Puzzle }
 import ./titled_dialog { TitledDialog }
 
 const places: List<Place> = List.filled_by(fields.size, index => Place.farm(index))
@@ -35,12 +36,14 @@ pub view FarmDialog(on.close) {
 }
 
 view FieldCard(place: Place, on.choose) {
+  live puzzle = place.puzzle()
+  live is_half_done = game.diary.is_half_done(place, @puzzle)
   live has_sprouted = game.diary.has_sprouted(place)
   live label = if @has_sprouted { "{place.title()}, sprouted" } else { place.title() }
 
   <button
     class="field plain"
-    aria-label={@label}
+    aria-label={if @is_half_done { "{@label}, half done" } else { @label }}
     aria-current={place == game.place}
     on.click={
       game.go_to(place)
@@ -50,19 +53,19 @@ view FieldCard(place: Place, on.choose) {
     <canvas
       key={@label}
       aria-hidden="true"
-      on.mount={await draw_thumbnail(element, place, @has_sprouted)}
+      on.mount={await draw_thumbnail(element, place, @puzzle, @has_sprouted)}
     ></canvas>
     <span>
       if @has_sprouted { <Icon name={icons.check}/> }
       {place.title()}
     </span>
+    if @is_half_done { <small class="half-done">"Half done"</small> }
   </button>
 }
 
-fn draw_thumbnail(canvas: HTMLCanvasElement, place: Place, has_sprouted: Bool) {
+fn draw_thumbnail(canvas: HTMLCanvasElement, place: Place, puzzle: Puzzle, has_sprouted: Bool) {
   // The canvas has no size until its dialog has opened.
   _ = await Window.next_frame()
-  puzzle = place.puzzle()
   pen = Pen.fitted(canvas, hedged_area(puzzle.land)) else return
   sowing = puzzle.sowing.map(is_sown => is_sown and has_sprouted)
   draw_enclosure(pen, puzzle.land)

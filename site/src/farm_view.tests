@@ -1,4 +1,4 @@
-import test_tabs { css, open_tab, wait }
+import test_tabs { BrowserTab, css, open_tab, wait }
 import ./playing {
   drag_over, drawn_field, field_name, first_places, open_field, solve_kitchen_plot, visit_field,
 }
@@ -12,7 +12,7 @@ test "each field keeps its own work, and an undo doesn't reach into another" {
   expect tab.is_disabled("Undo") and tab.is_disabled("Start over")
   tab.reload()
   expect field_name(tab) == "Goose Acre"
-  visit_field(tab, "Kitchen Plot")
+  visit_field(tab, "Kitchen Plot, half done")
   expect drawn_field(tab) == "##.. .... .... ...."
 }
 
@@ -78,6 +78,41 @@ test "a field in open country that's being played again can be left, and found a
   tab.click("Start over")
   drag_over(tab, [(0, 1), (3, 1)])
   visit_field(tab, "Goose Acre")
-  visit_field(tab, "Croft no. 1, sprouted")
+  visit_field(tab, "Croft no. 1, sprouted, half done")
   expect drawn_field(tab) == "~~..~~ ####~~ ...... ...... ~..... ~....."
+}
+
+fn half_done_cards(tab: BrowserTab) -> List<Text> {
+  tab.press_in("Fields", "enter")
+  titles = tab.texts(css(".field:has(.half-done) > span"))
+  tab.press("escape")
+  titles
+}
+
+test "a field is shown as half done while it has a mark or a note, and isn't solved" {
+  tab = open_tab("/")
+  for press in ["x", "a"] {
+    tab.press(press)
+    expect half_done_cards(tab) == ["Kitchen Plot"]
+    tab.press(press)
+    expect half_done_cards(tab) == []
+  }
+
+  solve_kitchen_plot(tab)
+  expect half_done_cards(tab) == []
+  tab.click("Undo")
+  visit_field(tab, "Croft no. 1")
+  tab.press("s")
+  expect half_done_cards(tab) == ["Kitchen Plot", "Croft no. 1"]
+}
+
+test "work that was saved before the diary listed it is shown as half done too" {
+  tab = open_tab("/")
+  tab.press("s")
+  saved = tab.stored(:local, "diary") else panic("a move has been saved")
+  older = saved.replace(`,"half_done":["Kitchen Plot"]`, "")
+  expect older != saved
+  tab.store(:local, "diary", older)
+  tab.reload()
+  expect half_done_cards(tab) == ["Kitchen Plot"]
 }

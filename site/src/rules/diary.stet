@@ -84,6 +84,12 @@ fn Diary.record(edit self, place: Place, puzzle: Puzzle, work: Work) {
 
 pub fn Diary.has_sprouted(self, place: Place) -> Bool { @sprouted.has(place.title()) }
 
+// This goes by the work itself, since an older diary has no `half_done`.
+pub fn Diary.is_half_done(self, place: Place, puzzle: Puzzle) -> Bool {
+  work = @work_in(place, puzzle)
+  work != Work(puzzle) and not puzzle.is_solved(work.marks)
+}
+
 pub fn Diary.next_in_country(self, acreage: Acreage) -> Place {
   :open_country(acreage, @next_seed(acreage))
 }
