@@ -39,6 +39,23 @@ pub view HelpDialog(on.close) {
             "A red ! means that its list no longer fits."
           </li>
           <li>
+            <strong>"A nudge"</strong>
+            " selects the easiest furrow, and says how many ways its list can still lie among your marks, "
+            "and how many plots they settle. Finding those is up to you."
+          </li>
+          <li>
+            <strong>"Show ways"</strong>
+            " draws one way at a time in violet, and the arrows beside it step through them. "
+            "Noting a start keeps to that end’s ways. "
+            "The rows under the strip have a block where all of an end’s ways are sown, "
+            "and a cross where all are bare."
+          </li>
+          <li>
+            <strong>"Sow this way"</strong>
+            " marks the furrow’s blank plots as shown. "
+            "A way that fits may still be wrong, and you can undo it."
+          </li>
+          <li>
             <strong>"A hint"</strong>
             " marks only the plots on which every possible placement agrees, from both ends. "
             "No field needs a guess."

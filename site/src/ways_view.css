@@ -22,6 +22,7 @@
 }
 
 p { margin: 0; }
+.muted { font-weight: 400; }
 
 /* Without room for one row, the caption goes above the buttons. */
 @container (max-width: 46rem) {

@@ -42,6 +42,8 @@ view Caption() {
       <p class="sr-only">"From A to B: {spell_marks(way.marks())}"</p>
     } else if showing.is_on {
       <p class="caption">{explain_no_way(showing.fitting)}</p>
+    } else {
+      <p class="muted">"Ways are hidden"</p>
     }
   </div>
 }
