@@ -205,8 +205,8 @@ pub fn spoken_way(tab: BrowserTab) -> Text {
   spoken.replace("sown", "#").replace("bare", "x").replace(", ", "")
 }
 
-// The way that's drawn along the selected furrow, which has to be the same in the strip and the field.
-// It's read from the edge of each bed, where a mark doesn't reach.
+// The way that's drawn along the selected furrow, which has to be the same in the strip and the
+// field. It's read from the edge of each bed, where a mark doesn't reach.
 pub fn drawn_way(tab: BrowserTab) -> Text {
   wait(50ms)
   (land, furrow) = (shown_puzzle(tab).land, shown_furrow(tab))
@@ -235,10 +235,12 @@ pub fn drawn_rows(tab: BrowserTab) -> List<Text> {
   (length, frame) = (shown_furrow(tab).plots.size, strip_frame(tab))
   [1.41, 1.86].map(y => {
     if hex_at(tab, "#strip", frame.pixel(0, 0, within: Point(0.2, y))) == "#000000" { return "" }
-    List.filled_by(length, at => {
-      if is_violet(tab, "#strip", frame.pixel(at, 0, within: Point(0.2, y))) { return "#" }
-      if is_violet(tab, "#strip", frame.pixel(at, 0, within: Point(0.5, y))) { "x" } else { "." }
-    }).join("")
+    List
+      .filled_by(length, at => {
+        if is_violet(tab, "#strip", frame.pixel(at, 0, within: Point(0.2, y))) { return "#" }
+        if is_violet(tab, "#strip", frame.pixel(at, 0, within: Point(0.5, y))) { "x" } else { "." }
+      })
+      .join("")
   })
 }
 

@@ -11,7 +11,8 @@ import ./harvest { Harvest }
 import ./ox { draw_ox }
 import ./pen { Pen }
 import ./plots {
-  draw_cursor, draw_end, draw_marks, draw_ridge, draw_ring, draw_selected_ridge, draw_way, team_glow,
+  draw_cursor, draw_end, draw_marks, draw_ridge, draw_ring, draw_selected_ridge, draw_way,
+  team_glow,
 }
 import ./signs { number_size }
 

@@ -49,8 +49,8 @@ fn draw_borders(pen: Pen, route: [Point]) {
   }
 }
 
-// A way's runs are violet beds with a pale rim. They go beneath the marks, and are wider than a sown
-// run, so that both can be seen.
+// A way's runs are violet beds with a pale rim. They go beneath the marks, and are wider than a
+// sown run, so that both can be seen.
 pub fn draw_way(pen: Pen, route: [Point], way: Way) {
   for run in sown_runs(route, way.marks()) {
     pen.line(run, 0.8, "#f3e9ff")

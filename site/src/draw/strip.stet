@@ -9,7 +9,8 @@ import ./geometry { Area, Point }
 import ./ox { draw_ox }
 import ./pen { Pen }
 import ./plots {
-  draw_cross, draw_cursor, draw_end, draw_marks, draw_ring, draw_selected_ridge, draw_way, sown_runs, team_color, way_color,
+  draw_cross, draw_cursor, draw_end, draw_marks, draw_ring, draw_selected_ridge, draw_way,
+  sown_runs, team_color, way_color,
 }
 
 // `lettering` is the height of a number, in plots.
@@ -87,7 +88,9 @@ pub fn Strip.draw_rulers(self, pen: Pen, start: End?, crops: List<Bool>?) {
 }
 
 // How far down an end's ruler or row lies.
-fn Strip.level(self, end: End) -> F64 { 1.2 + @lettering * (if end == :a { 0.7 } else { 2.2 }) }
+fn Strip.level(self, end: End) -> F64 {
+  1.2 + @lettering * (if end == :a { 0.7 } else { 2.2 })
+}
 
 fn Strip.from_end(self, end: End, distance: F64) -> F64 {
   if end == :a { distance } else { @length() - distance }
@@ -134,6 +137,8 @@ pub fn Strip.draw_row(self, pen: Pen, end: End, agreed: List<Mark>?) {
     middle = Point(F64(at) + 0.5, y)
     color = if mark == :sown { "{way_color}ff" } else { "{way_color}20" }
     pen.bar(middle.plus(-0.44, 0.0), middle.plus(0.44, 0.0), 1.25 * @lettering, color)
-    if mark == :bare { pen.placed(middle, 0.0, 2.6 * @lettering, () => draw_cross(pen, Point(0.0, 0.0), way_color)) }
+    if mark == :bare {
+      pen.placed(middle, 0.0, 2.6 * @lettering, () => draw_cross(pen, Point(0.0, 0.0), way_color))
+    }
   }
 }
