@@ -25,6 +25,9 @@ pub fn hint(puzzle: Puzzle, marks: [Mark], selected: Int) -> Hint? {
     }
   }
 
+  // A nudge counts on this.
+  claim if result is some(:forced(index, hinted)) { hinted == puzzle.furrows[index].deduce(marks) }
+
   // Unless a mark is wrong, there's such a hint whenever a furrow decides anything.
   claim every index, furrow in puzzle.furrows {
     if fits(puzzle.sowing, marks) and decides_any(furrow, marks) {

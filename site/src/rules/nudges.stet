@@ -1,8 +1,8 @@
 // A nudge says where to look, and leaves the marking to the player.
-import ./furrows { Furrow, decides_any }
+import ./furrows { Furrow, decides_any, solves }
 import ./hints { blanks, filling_in_leaves_fewer_blanks, hint }
 import ./placements { Mark, fits }
-import ./puzzle { Puzzle, keeps_to_soil }
+import ./puzzle { Puzzle }
 import ./ways { all_ways }
 
 // The furrow's position in the puzzle, how many ways it has left, and how many plots they settle.
@@ -12,7 +12,9 @@ pub data Nudge { furrow: Int, ways: Int, plots: Int }
 pub fn nudge(puzzle: Puzzle, marks: [Mark]) -> Nudge? {
   require marks.size == puzzle.sowing.size
   claim if result is some(given) {
-    given.plots > 0
+    0 <= given.furrow < puzzle.furrows.size
+      and decides_any(puzzle.furrows[given.furrow], marks)
+      and given.plots > 0
       and given.ways == way_count(puzzle.furrows[given.furrow], marks)
       and given.plots == blanks(marks) - blanks(puzzle.furrows[given.furrow].deduce(marks))
   }
@@ -22,6 +24,11 @@ pub fn nudge(puzzle: Puzzle, marks: [Mark]) -> Nudge? {
     if fits(puzzle.sowing, marks) and decides_any(furrow, marks) {
       result is some(given) and given.ways <= way_count(furrow, marks)
     }
+  }
+
+  // An unsolved field with no wrong mark always has a nudge.
+  claim if fits(puzzle.sowing, marks) and result is none {
+    solves(marks.map(mark => mark == :sown), puzzle.furrows)
   }
 
   var best: Nudge? = none
@@ -48,13 +55,12 @@ fn Nudge.rank(self, puzzle: Puzzle) -> (Int, Int, Bool, Int) {
   (@ways, -@plots, furrow.team != :east_west, furrow.plot_at(:a))
 }
 
-// An unsolved field with no wrong mark always has a nudge, and a hint straight after it fills just
-// as many plots as it said, in that furrow.
+// A hint straight after a nudge fills just as many plots as the nudge said, in that furrow.
 pub proof fn a_hint_bears_out_a_nudge(puzzle: Puzzle, marks: [Mark]) {
-  require fits(puzzle.sowing, marks) and keeps_to_soil(puzzle.land, marks)
-  require not puzzle.is_solved(marks)
-  claim nudge(puzzle, marks) is some(given)
-    and hint(puzzle, marks, given.furrow) is some(:forced(index, hinted))
-    and index == given.furrow
-    and blanks(marks) - blanks(hinted) == given.plots
+  require fits(puzzle.sowing, marks)
+  claim if nudge(puzzle, marks) is some(given) {
+    hint(puzzle, marks, given.furrow) is some(:forced(index, hinted))
+      and index == given.furrow
+      and blanks(marks) - blanks(hinted) == given.plots
+  }
 }

@@ -42,6 +42,8 @@ pub fn placements(list: [Int], marks: [Mark]) -> Placements {
     result.from_b.has(line) == (fits(line, marks) and stretches(line) == list.reversed())
   }
 
+  claim result.from_a.all_distinct(line => line) and result.from_b.all_distinct(line => line)
+
   Placements { from_a: lay_runs(list, marks, 0), from_b: lay_runs(list.reversed(), marks, 0) }
 }
 
@@ -52,6 +54,8 @@ fn lay_runs(runs: [Int], marks: [Mark], open: Int) -> List<List<Bool>> {
   claim every line: List<Bool> {
     if fits(line, marks) and stretches_before(line, open) == runs { result.has(line) }
   }
+
+  claim result.all_distinct(line => line)
 
   if runs.sum() + runs.size - 1 > marks.size + open { return [] }
   mark = marks.last() else {

@@ -64,6 +64,17 @@ pub fn narrowed(ways: [Way], noted: End?) -> List<Way> {
 // What all of one end's ways say of each plot. A plot is blank where two of them differ, and the
 // result is none if that end is ruled out.
 pub fn agreed_from(ways: [Way], end: End) -> List<Mark>? {
+  require ways.all(way => way.line.size == ways[0].line.size)
+
+  spec its_own = ways.filter(way => way.start is none or way.start == end)
+  claim (result is none) == (its_own.size == 0)
+  claim if result is some(row) {
+    row.size == its_own[0].line.size and every at, mark in row {
+      (mark == :sown) == (every way in its_own { way.line[at] })
+        and (mark == :bare) == (every way in its_own { not way.line[at] })
+    }
+  }
+
   lines = narrowed(ways, end).map(way => way.line)
   first = try lines.first()
   List.filled_by(first.size, at => common_mark(lines, at))
@@ -97,18 +108,4 @@ pub proof fn the_ways_to_step_through(list: [Int], marks: [Mark], noted: End?, l
   })
 
   claim offered.all_distinct(way => way.line)
-}
-
-// An end is ruled out just when no way lies from it. Otherwise its row leaves a plot open to just
-// what some way from that end does with it.
-pub proof fn an_ends_row(list: [Int], marks: [Mark], end: End, at: Int, is_sown: Bool) {
-  require 0 <= at < marks.size
-
-  spec found = agreed_from(all_ways(list, marks), end)
-  claim (found is none) == (every line: List<Bool> { not lies_from(end, line, list, marks) })
-  claim if found is some(row) {
-    row.size == marks.size
-      and row[at].allows(is_sown)
-        == (any line: List<Bool> { lies_from(end, line, list, marks) and line[at] == is_sown })
-  }
 }
