@@ -1,7 +1,8 @@
 import test_tabs { BrowserTab, css, open_tab }
 import ./playing {
   caption, drag_along_strip, drag_over, drawn_field, drawn_rows, drawn_rulers, drawn_strip,
-  drawn_way, open_field, press_all, show_five_one, solve_kitchen_plot, spoken_way, visit_field,
+  drawn_way, open_field, point_at_plot, press_all, show_five_one, solve_kitchen_plot, spoken_way,
+  visit_field,
 }
 
 with test_tabs
@@ -223,4 +224,17 @@ test "the keys still work after the button that has the focus becomes unavailabl
   tab.click("Next way")
   press_all(tab, "w w [")
   expect caption(tab) == "Way 6 of 6, from B"
+}
+
+test "the ways follow a drag that's under way, and stepping doesn't end the drag" {
+  tab = show_five_one()
+  tab.press("]")
+  point_at_plot(tab, 0, 0)
+  tab.pointer_down()
+  expect caption(tab) == "Way 1 of 4, from A"
+  tab.press("]")
+  expect caption(tab) == "Way 2 of 4, from A" and tab.is_disabled("Undo")
+  point_at_plot(tab, 0, 1)
+  tab.pointer_up()
+  expect caption(tab) == "Way 1 of 2, from A" and drawn_strip(tab) == "##......"
 }
