@@ -59,11 +59,19 @@ The rules are in `site/src/rules`, which has no vars or views. These are proved 
   or the other, with a gap between runs (`runs`, `puzzle`).
 - **A hint marks just the blank plots on which all of its furrow's placements agree,** from both ends,
   and there's at least one. It uses the selected furrow if that decides anything (`hints`). The search
-  finds every placement and nothing else (`placements`).
+  finds every placement, once, and nothing else (`placements`).
 - **A hint never gives a wrong mark.** If a mark is already wrong, it marks nothing, and names a furrow
   that has one (`hints`).
 - **There's always a next hint until the field is solved,** whatever has been marked on its soil, and
   in whatever order (`hints`, `puzzle`).
+- **An unsolved field with no wrong mark always has a nudge.** Its furrow decides a blank plot, and no
+  other that does has fewer ways. A hint straight after it fills just as many plots as it said, in that
+  furrow (`nudges`).
+- **The ways to step through are all that the marks and the noted start allow,** each once, and nothing
+  else. Each names the end that it's from. A step goes to the next or the one before, and wraps (`ways`).
+- An end's row has a plot sown, or bare, just when all of that end's ways do. The end is ruled out just
+  when it has none (`ways`).
+- Sowing a way fills each of the furrow's blank plots as the way has it, and changes no other (`ways`).
 - **Every puzzle has exactly one solution.** A field is refused just when a solver who takes one furrow
   at a time would have to guess (`puzzle`).
 - **Each team plows every plot of soil once, and nothing else.** A furrow is unbroken, and turns only
@@ -86,9 +94,9 @@ or that nothing panics, except that looking up a furrow through a plot of soil n
 don't cover what the page passes to the rules, or what it does with their answers.
 
 These are checked at run time, on every call: that a plot whose furrow is looked up has soil, that the
-marks given to a hint, or judged as a solution, have the field's size, and that a move which is saved
-has no mark beyond the hedge. The generator also measures each field's effort, and passes over one that
-takes more than its size allows.
+marks given to a hint or a nudge, or judged as a solution, have the field's size, that a way which is
+sown has its furrow's length, and that a move which is saved has no mark beyond the hedge. The generator
+also measures each field's effort, and passes over one that takes more than its size allows.
 
 These are only tested:
 
@@ -98,18 +106,22 @@ These are only tested:
   easier.
 - The generator finds a field, whose lists fit their signs. At least three lists in four have a
   direction to deduce, and a furrow's position doesn't give that away.
-- A team does turn where it can, and the search lists no placement twice.
-- Which fields open country offers.
+- A team does turn where it can.
+- The order of the ways, and how a nudge breaks ties. Each is compared with a slow model.
+- Nudging, showing and stepping leave the work, Undo and Redo alone.
+- When Show ways goes off or back to way 1, and that a nudge reports a wrong mark as a hint does.
+- Which fields open country offers, and which are shown as half done.
 - How effort is measured, and the limit for each size.
 - All that the page does and draws: dragging and interrupted touches, double clicks, keys, undo,
-  saving, two tabs, resizing, the signs, the strip, a hint's words and counts, and the sprouting. The
+  saving, two tabs, resizing, a phone held either way, the signs, the strip, the way that's drawn, its
+  caption and its rows, the words of a hint or a nudge, a hint's counts, and the sprouting. The
   page tests read the marks back from the canvases' pixels, in all twelve fields and the first of each
   size in open country. They drag over ponds and hedges, and along strips of 3 to 20 plots.
 
 ## The code
 
-`site/src/draw` draws, in units of one plot. `game`, `selection`, `advice` and `sprouting` hold the
-state, and the other files in `site/src` are the views, their words and their keys.
+`site/src/draw` draws, in units of one plot. `game`, `selection`, `advice`, `showing` and `sprouting`
+hold the state, and the other files in `site/src` are the views, their words and their keys.
 
 Saved work is found by its field's title. So if you change a map or the generator, give the field a new
 title, or old marks may appear on the new puzzle. The fingerprints in `rules/farm.tests` are there to

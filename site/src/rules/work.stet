@@ -4,7 +4,7 @@ import ./puzzle { Puzzle, keeps_to_soil }
 import ./runs { End }
 
 // All that the player has done in one field: a mark for each plot, and for each furrow, the end
-// that they think its oxen set out from. That's only a reminder, and no rule depends on it.
+// that they think its oxen set out from. That's a reminder, which only narrows the ways shown.
 pub data Work { marks: List<Mark>, starts: List<End?> }
 Work is Json
 
