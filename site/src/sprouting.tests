@@ -1,4 +1,5 @@
 import test_tabs { BrowserTab, css, open_tab, wait }
+import ./draw/geometry { Point }
 import ./playing { drag_over, drawn_field, field_pixel, hex_at, solve_kitchen_plot }
 
 with test_tabs
@@ -11,7 +12,8 @@ fn drawn_cabbages(tab: BrowserTab) -> Text {
     .filled_by(4, row => {
       List
         .filled_by(4, column => {
-          if hex_at(tab, "#field", field_pixel(tab, column, row)) == "#d7f0bb" { "@" } else { "." }
+          heart = field_pixel(tab, column, row, within: Point(0.49, 0.48))
+          if hex_at(tab, "#field", heart) == "#d7f0bb" { "@" } else { "." }
         })
         .join("")
     })
