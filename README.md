@@ -6,6 +6,15 @@ saw which end the oxen started from. Work out which plots were sown, and the fie
 
 There are twelve named fields, and open country, which makes more in three sizes.
 
+## A question for the owner
+
+**Should a small hint trust a noted start?** It was asked to mark a plot on which the noted end's ways
+agree. But SPEC.md lets a hint mark a plot only when both directions agree, while both remain possible,
+and a note may be wrong. With "Starts at A" on the Kitchen Plot's 4 1 1, the second press would sow a
+bare plot. So SPEC.md's rule is kept: a small hint passes over a plot that only the note would settle,
+and takes the next nearest, or goes on to the nudge's furrow. It does so even if the note is right, since
+telling the two apart would give the answer away.
+
 ## Playing
 
 Run `stet run --watch`, and open the address that it prints. Stet's pages are experimental, and this
@@ -19,6 +28,10 @@ one has only been tried in Chromium.
 - "Show ways" draws the selected furrow's ways one at a time, and under the strip, what each end's
   ways agree on. A noted start narrows the ways, but not those two rows. It never uses the answer.
 - "Sow this way" marks the furrow's blank plots as shown. That's your own move, and it may be wrong.
+- "Small hint" marks and rings one blank plot that the selected furrow decides: the one nearest its noted
+  start, or else nearest A. If there's none, it does that in the furrow that Nudge would select. It says
+  whether the plot is sown or bare, and how many ways Show ways has there. It's one move, and leaves
+  noted starts alone. A note that leaves no way counts as none.
 - "Hint" fills in what one furrow decides, and says how many placements are left from each end.
 - "Fields" shows which have sprouted, and which are half done.
 - "How to play" lists the keys. Your work is kept in the browser.
@@ -26,9 +39,12 @@ one has only been tried in Chromium.
 ## Where the brief was silent
 
 - A blank plot counts as bare, so a field is solved without crossing anything off.
-- A hint ignores the start that you've noted. Only marks can rule out a direction.
+- Hint ignores the start that you've noted. A small hint uses it only to choose among the plots that are
+  decided, and to count the ways. Only marks can rule out a direction.
 - While any mark is wrong, a hint marks nothing. It names the furrow, and offers to rub out the wrong
-  marks. That's the only use that a hint makes of the answer, and a nudge does the same.
+  marks. That's the only use that a hint makes of the answer, and a nudge and a small hint do the same.
+- Nudges and hints of both sizes leave out a drag that's still under way, and are unavailable in a
+  sprouted field. A list in their words never breaks across lines.
 - The easiest furrow has the fewest ways, of those that decide a blank plot. Ties go to more plots
   decided, then east–west, then the end A furthest north, then furthest west. Noted starts are ignored.
 - A list that reads the same from both ends has each way once, "from either end". Ways from A come
