@@ -33,7 +33,9 @@ test "after a mistake, a hint names the furrow and marks nothing" {
   drag_over(tab, [(0, 0)])
   tab.click("Hint")
   expect selected_sign(tab) == "4 1"
-  expect tab.is_visible("There’s a wrong mark in the furrow listed 4 1. Find it before you go on.")
+  expect tab.is_visible(
+    "There’s a wrong mark in the furrow listed 4\u{a0}1. Find it before you go on."
+  )
   expect drawn_field(tab) == "#... .... .... ..##"
   tab.click("Rub out wrong marks")
   expect drawn_field(tab) == "#... .... .... ..#."

@@ -14,6 +14,9 @@ pub table team_name(team: Team) -> Str {
 
 pub fn spell_list(list: [Int]) -> Text { list.map(run => "{run}").join(" ") }
 
+// In a sentence, no-break spaces keep a list on one line.
+fn unbroken(list: [Int]) -> Text { spell_list(list).replace(" ", "\u{a0}") }
+
 pub fn spell_marks(marks: [Mark]) -> Text { marks.map(mark => "{mark.name}").join(", ") }
 
 pub fn describe_plot(land: Land, plot: Int, marks: [Mark]) -> Text {
@@ -39,11 +42,11 @@ pub fn explain_hint(furrow: Furrow, marks: [Mark], filled: Int) -> Text {
 
   plots = if filled == 1 { "the ringed plot" } else { "the {filled} ringed plots" }
   verdict = agreement(if is_symmetric { from_a } else { from_a + from_b })
-  "The list {spell_list(furrow.list)} {fit}. {verdict} {plots}."
+  "The list {unbroken(furrow.list)} {fit}. {verdict} {plots}."
 }
 
 pub fn explain_nudge(furrow: Furrow, given: Nudge) -> Text {
-  name = "{team_name(furrow.team).lower_ascii()} furrow listed {spell_list(furrow.list)}"
+  name = "{team_name(furrow.team).lower_ascii()} furrow listed {unbroken(furrow.list)}"
   plots = given.plots.with_noun("plot", "plots")
   "Try the {name}. It has {ways(given.ways)} left, and {plots} can be settled."
 }
@@ -57,7 +60,7 @@ table agreement(count: Int) -> Str {
 }
 
 pub fn explain_mistake(furrow: Furrow) -> Text {
-  "There’s a wrong mark in the furrow listed {spell_list(furrow.list)}. Find it before you go on."
+  "There’s a wrong mark in the furrow listed {unbroken(furrow.list)}. Find it before you go on."
 }
 
 pub fn describe_way(way: Way, position: Int, count: Int) -> Text {

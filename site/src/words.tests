@@ -8,10 +8,21 @@ expect explained([3], ".....", 1)
   == "The list 3 reads the same from both ends, and fits 3 ways. They all agree on the ringed plot."
 
 expect explained([3, 1], ".#...", 4)
-  == "The list 3 1 can’t start at B any more, and fits 1 way from A. That settles the 4 ringed plots."
+  == "The list 3\u{a0}1 can’t start at B any more, and fits 1 way from A. That settles the 4 ringed plots."
 
 expect explained([2, 1], "#x...", 1)
-  == "The list 2 1 can’t start at A any more, and fits 2 ways from B. Both agree on the ringed plot."
+  == "The list 2\u{a0}1 can’t start at A any more, and fits 2 ways from B. Both agree on the ringed plot."
+
+test "a list can't break across lines in any advice" {
+  furrow = Furrow { team: :east_west, plots: [0, 1, 2, 3, 4, 5], list: [2, 1, 1] }
+  for said in [
+    explain_hint(furrow, marks("......"), 2),
+    explain_nudge(furrow, Nudge { furrow: 0, ways: 2, plots: 2 }),
+    explain_mistake(furrow),
+  ] {
+    expect said.contains(" 2\u{a0}1\u{a0}1")
+  }
+}
 
 expect describe_furrow(1, 0) == "1 plot, no turns"
 expect explain_no_way([Way { line: [true], start: :b }]) == "No way from A, but 1 is left from B"
