@@ -4,8 +4,9 @@ import ./rules/farm { Place }
 import ./rules/hints { hint, wrong_plots }
 import ./rules/nudges { nudge }
 import ./rules/placements { Mark }
+import ./rules/small_hints { small_hint }
 import ./selection
-import ./words { explain_hint, explain_mistake, explain_nudge }
+import ./words { explain_hint, explain_mistake, explain_nudge, explain_small_hint }
 
 pub data Advice { text: Text, ringed: List<Int> = [], is_about_mistake: Bool = false }
 
@@ -33,6 +34,21 @@ pub fn give_hint() {
     }
   }
 
+  @advised_on = (game.place, game.work.marks)
+}
+
+pub fn give_small_hint() {
+  if game.is_solved { return }
+  if not wrong_plots(game.puzzle, game.work.marks).is_empty() {
+    give_hint()  // It reports the mistake, and marks nothing.
+    return
+  }
+
+  given = small_hint(game.puzzle, game.work, selection.selected)
+    else panic("an unsolved field has a small hint")
+  selection.select(given.furrow)
+  game.set_marks(given.marks)
+  @latest = Advice { text: explain_small_hint(selection.furrow, given), ringed: [given.plot] }
   @advised_on = (game.place, game.work.marks)
 }
 

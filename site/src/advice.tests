@@ -1,6 +1,7 @@
-import test_tabs { css, open_tab }
+import test_tabs { BrowserTab, css, open_tab }
 import ./playing {
-  drag_over, drawn_field, drawn_rings, drawn_strip, open_field, selected_sign, solve_kitchen_plot,
+  caption, drag_over, drawn_field, drawn_rings, drawn_strip, open_field, point_at_plot, press_all,
+  selected_sign, solve_kitchen_plot,
 }
 
 with test_tabs
@@ -128,4 +129,109 @@ test "there's no nudge in a field that has sprouted, though its bare plots are s
   before = tab.screen()
   tab.press("n")
   expect tab.is_disabled("Nudge") and tab.screen() == before
+}
+
+fn said(tab: BrowserTab) -> Text { tab.texts(css(".advice p")).join("") }
+
+test "a small hint marks and rings one plot, and goes on to the nudge's furrow when it runs out" {
+  tab = open_tab("/")
+  tab.click("North–south")
+  tab.click("Small hint")
+  expect drawn_strip(tab) == "...#...." and drawn_rings(tab) == [(0, 3)]
+  expect said(tab) == "The list 5 1 fits 6 ways. The ringed plot is sown in all of them."
+  tab.click("Small hint")
+  expect drawn_strip(tab) == "...##..." and drawn_rings(tab) == [(1, 3)]
+  tab.click("Small hint")
+  expect selected_sign(tab) == "4 1 1" and drawn_strip(tab) == "#......."
+  expect said(tab) == "The list 4 1 1 fits 2 ways. The ringed plot is sown in both."
+  for last_row in ["##..", "#...", "...."] {
+    tab.click("Undo")
+    expect drawn_field(tab) == ".... .... .... {last_row}" and drawn_rings(tab) == []
+  }
+}
+
+test "small hints cross off too, and the fifteenth sprouts the Kitchen Plot" {
+  tab = open_tab("/")
+  for _ in 0..8 { tab.press("m") }
+  expect selected_sign(tab) == "5 1" and drawn_strip(tab) == "#####x.."
+  expect said(tab) == "The list 5 1 fits 2 ways. The ringed plot is bare in both."
+  for _ in 8..14 { tab.press("m") }
+  expect tab.is_enabled("Small hint")
+  tab.press("m")
+  expect tab.is_visible("Kitchen Plot has sprouted!") and tab.is_disabled("Small hint")
+}
+
+test "a small hint begins at the noted start, and counts the ways that are shown" {
+  tab = open_tab("/")
+  press_all(tab, "w b m")
+  expect drawn_strip(tab) == ".......#" and caption(tab) == "Way 1 of 1, from B"
+  expect said(tab) == "The list 4 1 1 fits 1 way from B. The ringed plot is sown in that one."
+  expect tab.texts(css(".start[aria-pressed=true]")) == ["Starts at B"]
+}
+
+test "a small hint sets aside a note that leaves no way, but keeps it" {
+  tab = open_tab("/")
+  press_all(tab, "t s . s b m")
+  expect drawn_strip(tab) == "###....."
+  expect said(tab) == "The list 5 1 fits 2 ways. The ringed plot is sown in both."
+  expect tab.texts(css(".start[aria-pressed=true]")) == ["Starts at B"]
+}
+
+test "small hints mark only what both directions agree on, whichever start is noted" {
+  tab = open_tab("/")
+  tab.press(each("a", "b"))
+  press_all(tab, "m m m m")
+  expect drawn_strip(tab) == "#.#..#.#"
+  tab.press("m")
+  expect selected_sign(tab) == "5 1"
+}
+
+test "in the nudge's furrow, a small hint goes by that furrow's note" {
+  tab = open_tab("/")
+  press_all(tab, "b t m m m")
+  expect selected_sign(tab) == "4 1 1" and drawn_strip(tab) == ".......#"
+}
+
+test "while a mark is wrong, a small hint does what a hint does" {
+  screens = ["m", "h"].map(press => {
+    tab = open_tab("/", browser: press)
+    press_all(tab, "t x {press}")
+    expect drawn_field(tab) == "x... .... .... ...."
+    expect said(tab).starts_with("There’s a wrong mark") and tab.is_visible("Rub out wrong marks")
+    tab.screen()
+  })
+
+  expect screens[0] == screens[1]
+}
+
+test "a small hint begins at the noted start of a symmetric list too, and is saved" {
+  tab = open_field("The Horseshoe")
+  tab.click("East–west furrow: 3 2 2 3, open")
+  press_all(tab, "b m")
+  expect drawn_strip(tab) == "............#."
+  expect said(tab) == "The list 3 2 2 3 fits 5 ways. The ringed plot is sown in all of them."
+  tab.press("m")
+  expect drawn_strip(tab) == "...........##."
+  tab.reload()
+  tab.click("East–west furrow: 3 2 2 3, open")
+  expect drawn_strip(tab) == "...........##."
+}
+
+test "a small hint leaves a furrow whose 4,004 ways agree on no plot" {
+  tab = open_field("World's End")
+  tab.click("North–south furrow: 1 2 1 1 2, open")
+  tab.click("Small hint")
+  expect selected_sign(tab) == "7 2 5" and drawn_strip(tab) == "#..............."
+  expect said(tab) == "The list 7 2 5 fits 2 ways. The ringed plot is sown in both."
+}
+
+test "a small hint in the middle of a drag is a move of its own" {
+  tab = open_tab("/")
+  point_at_plot(tab, 3, 1)
+  tab.pointer_down()
+  tab.press("m")
+  tab.pointer_up()
+  expect drawn_field(tab) == "#... ...# .... ...."
+  tab.click("Undo")
+  expect drawn_field(tab) == "#... .... .... ...."
 }

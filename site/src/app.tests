@@ -94,7 +94,7 @@ test "a phone has the field, the strip and the stepping buttons in view, whichev
     press_all(tab, "n w")
     boxes = [
       css("#field"), css("#strip"), css(".caption"), "Previous way", "Next way", "Sow this way",
-      "Nudge",
+      "Nudge", "Small hint", "Hint", "Undo",
     ].map(target => tab.bounding_box(target))
     for box in boxes {
       expect box.x >= 0.0 and box.x + box.width <= F64(width)
@@ -123,7 +123,7 @@ test "no control is cut off on a touch screen" {
   tab.visit("/")
   for (width, height) in [(1024, 768), (844, 390), (667, 375), (320, 700)] {
     tab.resize(width, height)
-    for part in ["html", ".controls", ".nudge", ".hint", ".ways"] {
+    for part in ["html", ".controls", ".nudge", ".small-hint", ".hint", ".ways"] {
       expect not tab.overflows_horizontally(css(part))
     }
   }

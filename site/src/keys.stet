@@ -15,6 +15,7 @@ pub type Action =
   | other_team
   | note_start(End)
   | nudge
+  | small_hint
   | hint
   | show_ways
   | step_way(Int)
@@ -27,6 +28,7 @@ pub const commands: List<Command<Action>> = [
   Command { id: :mark(:bare), label: "Cross off", keys: "x" },
   Command { id: :other_team, label: "Change team", keys: "t" },
   Command { id: :nudge, label: "Nudge", keys: "n" },
+  Command { id: :small_hint, label: "Small hint", keys: "m" },
   Command { id: :hint, label: "Hint", keys: "h" },
   Command { id: :show_ways, label: "Show ways", keys: "w" },
   Command { id: :step_way(-1), label: "Previous way", keys: "[" },
@@ -67,6 +69,7 @@ fn perform(chosen: Action) {
     :other_team => selection.choose_team(selection.team.other())
     :note_start(end) => game.toggle_start(selection.selected, end)
     :nudge => advice.give_nudge()
+    :small_hint => advice.give_small_hint()
     :hint => advice.give_hint()
     :show_ways => showing.toggle()
     :step_way(distance) => showing.step(distance)

@@ -43,7 +43,7 @@ test "an undo in the middle of a drag ends the drag" {
 test "no key makes a move in a field that has sprouted" {
   tab = open_tab("/")
   solve_kitchen_plot(tab)
-  press_all(tab, "x s n h a ctrl+z")
+  press_all(tab, "x s n m h a ctrl+z")
   expect drawn_field(tab) == "#... #### #..# ###."
 }
 
@@ -60,6 +60,13 @@ test "holding H gives one hint, and doesn't solve the field" {
   for _ in 0..10 { tab.key_repeat("h") }
   expect tab.is_enabled("Hint")
   expect drawn_field(tab) == "#.#. #.#. .... ...."
+}
+
+test "holding M marks one plot" {
+  tab = open_tab("/")
+  tab.key_down("m")
+  for _ in 0..10 { tab.key_repeat("m") }
+  expect drawn_field(tab) == "#... .... .... ...."
 }
 
 test "a held key acts once, unless it steps through the field or the history" {

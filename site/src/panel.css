@@ -42,22 +42,32 @@ h1 {
   background: var(--team);
 }
 
+/* Its two groups share a row where there's room, which the side panel hasn't. */
 .moves {
   display: flex;
+  flex-wrap: wrap;
   gap: 0.4rem;
 }
 
-.nudge, .hint {
-  flex: 1 1 auto;
-  gap: 0.3rem;
-  padding-inline: 0.4rem;
+.asking, .undoing {
+  display: flex;
+  flex: auto;
+  gap: inherit;
 }
 
-/* A touch screen's larger buttons don't fit across the side panel, or the smallest phone. */
-@media (pointer: coarse) and (width > 52rem) and (height > 34rem), (max-width: 22rem) {
-  .moves { flex-wrap: wrap; }
-  .moves > button { flex-grow: 1; }
-  .nudge, .hint { flex-basis: 45%; }
+.asking { flex-grow: 100; }
+.undoing > button { flex: auto; }
+
+.asking > button {
+  flex: auto;
+  gap: 0.3rem;
+  padding-inline: 0.25rem;
+  font-size: 0.875rem;
+}
+
+/* Without these icons, one row fits across a phone, which keeps the advice in sight. */
+@media (max-width: 52rem) {
+  .asking :global(svg) { display: none; }
 }
 
 .guidance, .advice {

@@ -54,39 +54,46 @@ view Teams() {
 
 view Moves() {
   <div class="moves">
-    <button class="nudge" disabled={game.is_solved} on.click={advice.give_nudge()}>
-      <Icon name={icons.pointer}/>"Nudge"
-    </button>
-    <button class="hint" disabled={game.is_solved} on.click={advice.give_hint()}>
-      <Icon name={icons.lightbulb}/>"Hint"
-    </button>
-    <button
-      class="icon"
-      aria-label="Undo"
-      data-tip="Undo"
-      disabled={not game.can_undo}
-      on.click={game.undo_move()}
-    >
-      <Icon name={icons.undo_2}/>
-    </button>
-    <button
-      class="icon"
-      aria-label="Redo"
-      data-tip="Redo"
-      disabled={not game.can_redo}
-      on.click={game.redo_move()}
-    >
-      <Icon name={icons.redo_2}/>
-    </button>
-    <button
-      class="icon"
-      aria-label="Start over"
-      data-tip="Start over"
-      disabled={game.work == Work(game.puzzle)}
-      on.click={game.start_over()}
-    >
-      <Icon name={icons.eraser}/>
-    </button>
+    <div class="asking">
+      <button class="nudge" disabled={game.is_solved} on.click={advice.give_nudge()}>
+        <Icon name={icons.pointer}/>"Nudge"
+      </button>
+      <button class="small-hint" disabled={game.is_solved} on.click={advice.give_small_hint()}>
+        <Icon name={icons.sparkle}/>"Small hint"
+      </button>
+      <button class="hint" disabled={game.is_solved} on.click={advice.give_hint()}>
+        <Icon name={icons.lightbulb}/>"Hint"
+      </button>
+    </div>
+    <div class="undoing">
+      <button
+        class="icon"
+        aria-label="Undo"
+        data-tip="Undo"
+        disabled={not game.can_undo}
+        on.click={game.undo_move()}
+      >
+        <Icon name={icons.undo_2}/>
+      </button>
+      <button
+        class="icon"
+        aria-label="Redo"
+        data-tip="Redo"
+        disabled={not game.can_redo}
+        on.click={game.redo_move()}
+      >
+        <Icon name={icons.redo_2}/>
+      </button>
+      <button
+        class="icon"
+        aria-label="Start over"
+        data-tip="Start over"
+        disabled={game.work == Work(game.puzzle)}
+        on.click={game.start_over()}
+      >
+        <Icon name={icons.eraser}/>
+      </button>
+    </div>
   </div>
 }
 

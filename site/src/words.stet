@@ -5,6 +5,7 @@ import ./rules/nudges { Nudge }
 import ./rules/placements { Mark, placements }
 import ./rules/plowing { Team }
 import ./rules/runs { End }
+import ./rules/small_hints { SmallHint }
 import ./rules/ways { Way }
 
 pub table team_name(team: Team) -> Str {
@@ -45,6 +46,13 @@ pub fn explain_hint(furrow: Furrow, marks: [Mark], filled: Int) -> Text {
   "The list {unbroken(furrow.list)} {fit}. {verdict} {plots}."
 }
 
+pub fn explain_small_hint(furrow: Furrow, given: SmallHint) -> Text {
+  is_symmetric = furrow.list == furrow.list.reversed()
+  from = if given.start is some(end) and not is_symmetric { " from {end.letter}" } else { "" }
+  verdict = "The ringed plot is {given.marks[given.plot].name} in {each_of(given.ways)}."
+  "The list {unbroken(furrow.list)} fits {ways(given.ways)}{from}. {verdict}"
+}
+
 pub fn explain_nudge(furrow: Furrow, given: Nudge) -> Text {
   name = "{team_name(furrow.team).lower_ascii()} furrow listed {unbroken(furrow.list)}"
   plots = given.plots.with_noun("plot", "plots")
@@ -57,6 +65,12 @@ table agreement(count: Int) -> Str {
   1    => "That settles"
   2    => "Both agree on"
   else => "They all agree on"
+}
+
+table each_of(count: Int) -> Str {
+  1    => "that one"
+  2    => "both"
+  else => "all of them"
 }
 
 pub fn explain_mistake(furrow: Furrow) -> Text {

@@ -15,9 +15,11 @@ expect explained([2, 1], "#x...", 1)
 
 test "a list can't break across lines in any advice" {
   furrow = Furrow { team: :east_west, plots: [0, 1, 2, 3, 4, 5], list: [2, 1, 1] }
+  small = SmallHint { furrow: 0, start: none, ways: 2, plot: 0, marks: marks("#.....") }
   for said in [
     explain_hint(furrow, marks("......"), 2),
     explain_nudge(furrow, Nudge { furrow: 0, ways: 2, plots: 2 }),
+    explain_small_hint(furrow, small),
     explain_mistake(furrow),
   ] {
     expect said.contains(" 2\u{a0}1\u{a0}1")
