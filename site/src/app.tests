@@ -18,14 +18,14 @@ test "the help lists the keys, which do nothing while it's open" {
   expect tab.is_disabled("Undo")
 }
 
-test "the help explains the nudge and the ways, and lists their keys" {
+test "the help explains the nudge, the small hint and the ways, and lists their keys" {
   tab = open_tab("/")
   tab.click("How to play")
-  for topic in ["A nudge", "Show ways", "Sow this way"] {
+  for topic in ["A nudge", "A small hint", "Show ways", "Sow this way"] {
     expect tab.texts(css(".rules strong")).has(topic)
   }
 
-  for label in ["Nudge", "Show ways", "Previous way", "Next way", "Sow this way"] {
+  for label in ["Nudge", "Small hint", "Show ways", "Previous way", "Next way", "Sow this way"] {
     expect tab.has_text(css("div.keys"), label)
   }
 }

@@ -56,6 +56,13 @@ pub view HelpDialog(on.close) {
             "A way that fits may still be wrong, and you can undo it."
           </li>
           <li>
+            <strong>"A small hint"</strong>
+            " marks just one plot on which the selected furrow’s ways agree: "
+            "the one nearest your noted start, or else nearest A. "
+            "Your note could be wrong, so any ways from the other end have to agree too. "
+            "If there’s no such plot, it goes to the easiest furrow."
+          </li>
+          <li>
             <strong>"A hint"</strong>
             " marks only the plots on which every possible placement agrees, from both ends. "
             "No field needs a guess."
