@@ -51,23 +51,24 @@ pub fn small_hint(puzzle: Puzzle, work: Work, selected: Int) -> SmallHint? {
     }
   }
 
-  // It goes by that furrow's note, unless that leaves no way, and counts the ways to step through.
-  claim if result is some(given) {
-    (furrow, noted) = (puzzle.furrows[given.furrow], work.starts[given.furrow])
-    fitting = all_ways(furrow.list, furrow.straighten(work.marks))
-    if narrowed(fitting, noted).size > 0 {
-      given.start == noted and given.ways == narrowed(fitting, noted).size
-    } else {
-      given.start is none and given.ways == fitting.size
-    }
-  }
-
+  claim if result is some(given) { goes_by_its_note(given, puzzle, work) }
   claim if result is some(given) { is_nearest_its_start(given, puzzle, work.marks) }
 
   if not wrong_plots(puzzle, work.marks).is_empty() { return none }
   if small_hint_in(puzzle, work, selected) is some(given) { return given }
   easiest = try nudge(puzzle, work.marks)
   small_hint_in(puzzle, work, easiest.furrow)
+}
+
+// It goes by its furrow's note, unless that leaves no way, and counts the ways to step through.
+spec fn goes_by_its_note(given: SmallHint, puzzle: Puzzle, work: Work) -> Bool {
+  (furrow, noted) = (puzzle.furrows[given.furrow], work.starts[given.furrow])
+  fitting = all_ways(furrow.list, furrow.straighten(work.marks))
+  if narrowed(fitting, noted).size > 0 {
+    given.start == noted and given.ways == narrowed(fitting, noted).size
+  } else {
+    given.start is none and given.ways == fitting.size
+  }
 }
 
 spec fn is_nearest_its_start(given: SmallHint, puzzle: Puzzle, marks: [Mark]) -> Bool {
@@ -81,12 +82,16 @@ spec fn is_nearest_its_start(given: SmallHint, puzzle: Puzzle, marks: [Mark]) ->
 }
 
 fn small_hint_in(puzzle: Puzzle, work: Work, index: Int) -> SmallHint? {
+  claim if result is some(given) { goes_by_its_note(given, puzzle, work) }
+
   furrow = puzzle.furrows[index]
+  deduced = furrow.deduce(work.marks)
+  if deduced == work.marks { return none }  // Such a furrow may have thousands of ways to sort.
   fitting = all_ways(furrow.list, furrow.straighten(work.marks))
+  prove narrowed(fitting, none).size == fitting.size
   start = if narrowed(fitting, work.starts[index]).is_empty() { none } else { work.starts[index] }
 
   // A note may be wrong, so it only chooses among the plots that both ends' ways agree on.
-  deduced = furrow.deduce(work.marks)
   at = try if start == :b {
     furrow.plots.find_last_where(plot => deduced[plot] != work.marks[plot])
   } else {
