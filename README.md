@@ -83,6 +83,12 @@ The rules are in `site/src/rules`, which has no vars or views. These are proved 
 - **An unsolved field with no wrong mark always has a nudge.** Its furrow decides a blank plot, and no
   other that does has fewer ways. A hint straight after it fills just as many plots as it said, in that
   furrow (`nudges`).
+- **A small hint changes just one plot, which was blank, and an unsolved field with no wrong mark always
+  has one.** Whatever is noted, all of its furrow's placements from both ends agree on that plot, and
+  the mark is never wrong (`small_hints`).
+- A small hint uses the selected furrow if that decides a blank plot, and otherwise the nudge's. No such
+  plot is nearer the noted start, or nearer A if there's no note or it leaves no way. It counts the ways
+  that the note leaves, or all of them if it leaves none (`small_hints`).
 - **The ways to step through are all that the marks and the noted start allow,** each once, and nothing
   else. Each names the end that it's from. A step goes to the next or the one before, and wraps (`ways`).
 - An end's row has a plot sown, or bare, just when all of that end's ways do. The end is ruled out just
@@ -111,8 +117,9 @@ don't cover what the page passes to the rules, or what it does with their answer
 
 These are checked at run time, on every call: that a plot whose furrow is looked up has soil, that the
 marks given to a hint or a nudge, or judged as a solution, have the field's size, that a way which is
-sown has its furrow's length, and that a move which is saved has no mark beyond the hedge. The generator
-also measures each field's effort, and passes over one that takes more than its size allows.
+sown has its furrow's length, and that work which is saved or given to a small hint has no mark beyond
+the hedge. The generator also measures each field's effort, and passes over one that takes more than its
+size allows.
 
 These are only tested:
 
@@ -125,7 +132,10 @@ These are only tested:
 - A team does turn where it can.
 - The order of the ways, and how a nudge breaks ties. Each is compared with a slow model.
 - Nudging, showing and stepping leave the work, Undo and Redo alone.
-- When Show ways goes off or back to way 1, and that a nudge reports a wrong mark as a hint does.
+- One Undo takes back a small hint, which is saved, rings its plot and leaves noted starts alone.
+- A list in a nudge or a hint is written with no-break spaces.
+- When Show ways goes off or back to way 1, and that a nudge or a small hint reports a wrong mark as
+  Hint does.
 - Which fields open country offers, and which are shown as half done.
 - How effort is measured, and the limit for each size.
 - All that the page does and draws: dragging and interrupted touches, double clicks, keys, undo,

@@ -4,7 +4,8 @@ import ./puzzle { Puzzle, keeps_to_soil }
 import ./runs { End }
 
 // All that the player has done in one field: a mark for each plot, and for each furrow, the end
-// that they think its oxen set out from. That's a reminder, which only narrows the ways shown.
+// that they think its oxen set out from. That's a reminder, which only narrows the ways shown and
+// tells a small hint where to begin.
 pub data Work { marks: List<Mark>, starts: List<End?> }
 Work is Json
 
