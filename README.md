@@ -69,51 +69,57 @@ one has only been tried in Chromium.
 
 ## The rules, and how they're checked
 
-The rules are in `site/src/rules`, which has no vars or views. These are proved for every input:
+The rules are in `site/src/rules`, which has no vars or views. A furrow *decides* a plot if all of its
+ways, from both ends, agree on it. A mark is *wrong* if it differs from the field's solution.
+
+These are proved for every input:
 
 - **A field counts as solved just when every furrow's sown runs match its list exactly,** from one end
   or the other, with a gap between runs (`runs`, `puzzle`).
-- **A hint marks just the blank plots on which all of its furrow's placements agree,** from both ends,
-  and there's at least one. It uses the selected furrow if that decides anything (`hints`). The search
-  finds every placement, once, and nothing else (`placements`).
+- **A hint marks just the blank plots that one furrow decides,** and there's at least one. It uses the
+  selected furrow if that decides a blank plot (`hints`). The search for a furrow's ways finds them all,
+  and nothing else (`placements`).
 - **A hint never gives a wrong mark.** If a mark is already wrong, it marks nothing, and names a furrow
   that has one (`hints`).
 - **There's always a next hint until the field is solved,** whatever has been marked on its soil, and
   in whatever order (`hints`, `puzzle`).
 - **An unsolved field with no wrong mark always has a nudge.** Its furrow decides a blank plot, and no
-  other that does has fewer ways. A hint straight after it fills just as many plots as it said, in that
-  furrow (`nudges`).
+  other that does has fewer ways, though counting those is only tested. A hint straight after it fills
+  just as many plots as it said, in that furrow (`nudges`).
 - **A small hint changes just one plot, which was blank, and an unsolved field with no wrong mark always
-  has one.** Whatever is noted, all of its furrow's placements from both ends agree on that plot, and
-  the mark is never wrong (`small_hints`).
-- A small hint uses the selected furrow if that decides a blank plot, and otherwise the nudge's. No such
-  plot is nearer the noted start, or nearer A if there's no note or it leaves no way. It counts the ways
-  that the note leaves, or all of them if it leaves none (`small_hints`).
+  has one.** Its furrow decides that plot, whichever start is noted, and the mark is never wrong
+  (`small_hints`).
+- A small hint uses the selected furrow if that decides a blank plot, and otherwise the nudge's. Of
+  those plots it takes the nearest to the noted start, and it counts the ways from that end. If there's
+  no note, or the note leaves no way, it takes the nearest to A and counts them all (`small_hints`).
 - **The ways to step through are all that the marks and the noted start allow,** each once, and nothing
   else. Each names the end that it's from. A step goes to the next or the one before, and wraps (`ways`).
-- An end's row has a plot sown, or bare, just when all of that end's ways do. The end is ruled out just
-  when it has none (`ways`).
+- In Show ways, an end's row has a plot sown, or bare, just when all of that end's ways do. The end is
+  ruled out just when it has no way left (`ways`).
 - Sowing a way fills each of the furrow's blank plots as the way has it, and changes no other (`ways`).
-- **Every puzzle has exactly one solution.** A field is refused just when a solver who takes one furrow
-  at a time would have to guess (`puzzle`).
+- **Every puzzle has exactly one solution, and needs no guess.** A field is refused as a puzzle just
+  when a player who takes one furrow at a time would have to guess (`puzzle`).
 - **Each team plows every plot of soil once, and nothing else.** A furrow is unbroken, and turns only
   where a hedge runs along both passes, at most twice. It never starts or stops in the middle of a pass
   (`plowing`, `puzzle`).
 - The turns that are found for the strip are just where the furrow has them. A solved furrow's start is
   the end that its list reads from, if only one will do (`plowing`, `furrows`).
 - In open country, no furrow is more than twice as long as its field is wide (`generator`).
-- A furrow counts as matched just when its runs match its list, and as impossible just when no
-  placement is left (`furrows`).
-- A stroke marks each plot that it's given, if that's blank or marked as its first plot was, and changes
-  no other. A click always changes its plot (`stroke`).
-- Recording one field's work keeps it, and leaves every other title's alone. Work is read back just
-  when it has the field's size and no mark beyond the hedge, and otherwise the field is blank (`diary`,
-  `work`).
-- Recording a move changes no mark that the player hadn't seen, such as another tab's (`diary`).
+- A furrow counts as matched just when its runs match its list, and as impossible just when no way
+  is left (`furrows`).
+- A drag marks each of its plots that's blank or marked as its first plot was, and changes no other. A
+  click always changes its plot (`stroke`).
+- A move is recorded whole if its tab had the field's latest work, and never changes another field's
+  (`diary`).
+- If its tab had missed another tab's work, a move changes no mark that the player hadn't seen (`diary`).
+  It's only tested that such a move takes effect, and that it keeps the other tab's noted starts.
+- A field's work is read back just when it has the field's size and no mark beyond the hedge. Otherwise
+  the field is blank (`diary`, `work`).
 
 The proofs stop in two places. They're about calls that return, so they don't show that a search ends
 or that nothing panics, except that looking up a furrow through a plot of soil never does. And they
-don't cover what the page passes to the rules, or what it does with their answers.
+don't cover what the page passes to the rules, such as the plots that a drag crossed, or what it does
+with their answers, such as saving them in the browser.
 
 These are checked at run time, on every call: that a plot whose furrow is looked up has soil, that the
 marks given to a hint or a nudge, or judged as a solution, have the field's size, that a way which is
