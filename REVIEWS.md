@@ -52,3 +52,56 @@ All play was in the built page, in Chromium. Phones were emulated.
   costliest of the first 500 estates loads in 0.6 seconds.
 - Enter held on a button, Caps Lock, a double click outside a dialog, dark mode, signs with two-digit
   runs, and a sprouted field's rulers.
+
+## 2027-01-08, a second look, at 04d29b6
+
+The code is as it was above, so that review's findings still stand. One more bug was found, a small one
+in the drawing. None was found in the puzzle's rules or in saving.
+
+### Bug: the field vanishes when the browser restarts its graphics
+
+**Input.** Open a blank Kitchen Plot at 1280 by 800, and press H. Then have Chromium restart its GPU
+process, as it does after a graphics crash. It was forced here, by the DevTools protocol's
+`Browser.crashGpuProcess`.
+
+**Right answer.** The field, its hedges and the strip are drawn again once the browser has restored the
+canvases, since there's no puzzle to play without them.
+
+**What it did.** Ten seconds later, all three were still blank, and the signs stood on empty grass.
+Another H brought back the furrows and the strip, but not the hedges, which stayed away until the window
+was resized. World's End went blank too. No work was lost.
+
+### For the owner to decide
+
+- **A pinch on the field sows plots, and doesn't zoom.** In World's End at 390 by 844, a plot is 24 pixels
+  wide, so a player may well try it. Spreading two fingers from row 6, column 6 saved four sown plots in
+  that row. A swipe to scroll sows too. The same pinch on the title does zoom.
+- **On a short screen, the report of a wrong mark is out of sight,** so a hint seems not to have worked.
+  Sow a bare plot, and ask for a small hint. None of its words show at 640 by 360, and only their top edge
+  at 844 by 340. At 844 by 390 and 390 by 844, "Rub out wrong marks" has to be scrolled to.
+- **A small hint passes over plots that the only way shown settles,** as the README's question says. Note
+  "Starts at B" on the Kitchen Plot's 4 1 1, which is right, and switch on Show ways. Under "Way 1 of 1",
+  four presses make `#.#..#.#`, and the fifth leaves the furrow with four plots blank. The ticket asks for
+  the nearest plot, so `......##` at the second press. No mark was wrong.
+- **Some keys depend on the keyboard's layout.** With a Russian layout's key events, M and ] did nothing.
+  Nor did ] when typed with Option, as on a German Mac. The buttons do the same jobs.
+- **In a dark high-contrast theme, the run lengths above the strip can hardly be seen.** They're dark
+  brown on black.
+
+### What else was tried
+
+All play was in the built page, in Chromium. Phones, tablets, pens and keyboard layouts were emulated.
+
+- The ticket's seven cases gave its marks and counts. Small hint is in view at both of its phone sizes,
+  with the field, the strip and the stepping buttons, in all twelve fields.
+- All twelve fields were solved by clicks, in order by "Next field", and then 30 estates by hints. With
+  2,000 estates saved, a click took about 0.1 seconds, and "Fields" opened in 0.5.
+- A tab that was frozen, and one brought back by Back, each caught up with another tab's moves and lost
+  none. Play went on with storage blocked, with it cleared by another tab, and with a saved choice of a
+  field that doesn't exist.
+- A tap by a broad fingertip found every plot of World's End, at three phone sizes. Also tried: a pen, both
+  mouse buttons at once, and a second click or tap on "Next field" and on "Rub out wrong marks".
+- Each sign was selected in two fields at 37 window sizes, from 320 to 1,140 pixels wide. Nothing
+  overflowed sideways. At 890 by 700, the field changes size by 4% with the team. Large fonts fit too.
+- In the twelve fields and the first 299 of each size in open country, the nearest plot in line with each
+  sign is in that sign's own furrow.
