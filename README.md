@@ -6,15 +6,6 @@ saw which end the oxen started from. Work out which plots were sown, and the fie
 
 There are twelve named fields, and open country, which makes more in three sizes.
 
-## A question for the owner
-
-**Should a small hint trust a noted start?** It was asked to mark a plot on which the noted end's ways
-agree. But SPEC.md lets a hint mark a plot only when both directions agree, while both remain possible,
-and a note may be wrong. With "Starts at A" on the Kitchen Plot's 4 1 1, the second press would sow a
-bare plot. So SPEC.md's rule is kept: a small hint passes over a plot that only the note would settle,
-and takes the next nearest, or goes on to the nudge's furrow. It does so even if the note is right, since
-telling the two apart would give the answer away.
-
 ## Playing
 
 Run `stet run --watch`, and open the address that it prints. Stet's pages are experimental, and this
@@ -39,8 +30,9 @@ one has only been tried in Chromium.
 ## Where the brief was silent
 
 - A blank plot counts as bare, so a field is solved without crossing anything off.
-- Hint ignores the start that you've noted. A small hint uses it only to choose among the plots that are
-  decided, and to count the ways. Only marks can rule out a direction.
+- Hint ignores the start that you've noted. Only marks can rule out a direction.
+- A small hint never trusts a noted start, even a right one. It passes over a plot that only the note
+  would settle, and uses the note just to choose among the plots that are decided, and to count the ways.
 - While any mark is wrong, a hint marks nothing. It names the furrow, and offers to rub out the wrong
   marks. That's the only use that a hint makes of the answer, and a nudge and a small hint do the same.
 - Nudges and hints of both sizes leave out a drag that's still under way, and are unavailable in a
