@@ -5,7 +5,7 @@
 //     ####    and rows 2 and 3, which turns in the west.
 //     #..#    The north–south furrows are columns 0 and 1, which turns in the south,
 //     ###.    and columns 2 and 3, which turns in the north.
-import test_tabs { BrowserTab, css, open_tab, wait }
+import test_tabs { BoundingBox, BrowserTab, css, open_blank_tab, open_tab, wait }
 import ./draw/geometry { Area, Point }
 import ./draw/signs { whole_scene }
 import ./draw/strip { Strip }
@@ -187,6 +187,23 @@ pub fn open_field(name: Str) -> BrowserTab {
   tab = open_tab("/")
   visit_field(tab, name)
   tab
+}
+
+pub fn open_phone(width: Int, height: Int) -> BrowserTab {
+  tab = open_blank_tab()
+  tab.add_touch_screen()
+  tab.resize(width, height)
+  tab.visit("/")
+  tab
+}
+
+// Taps whatever is now in the middle of the box, and pauses so that the next isn't a double tap.
+pub fn tap_spot(tab: BrowserTab, box: BoundingBox) {
+  page = tab.bounding_box(css(".page"))
+  (x, y) = (box.x + box.width / 2.0, box.y + box.height / 2.0)
+  tab.finger_down(css(".page"), x - page.x, y - page.y)
+  tab.finger_up()
+  wait(700ms)
 }
 
 // Opens the Kitchen Plot, and shows the ways of its north–south 5 1.
