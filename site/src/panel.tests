@@ -1,5 +1,5 @@
-import test_tabs { BoundingBox, BrowserTab, css, wait }
-import ./playing { drawn_field, open_phone, tap_spot }
+import test_tabs { BoundingBox, BrowserTab, css, open_tab, wait }
+import ./playing { drawn_field, open_phone, tap_spot, visit_field }
 
 with test_tabs
 
@@ -46,4 +46,51 @@ test "a nudge or a hint can be asked for twice from the foot of the page" {
   }
 
   expect drawn_field(tab) == marks
+}
+
+// All that can be pressed, but for a button that comes with the words.
+const pressed_things = "#field, #strip, button:not(.advice *)"
+
+// Presses each key in turn, and gives the first after which something had moved.
+fn first_to_move_anything(tab: BrowserTab, presses: Str) -> Text? {
+  before = tab.bounding_boxes(css(pressed_things))
+  for at, press in presses.words().list() {
+    tab.press(press)
+    wait(50ms)
+    for index, box in tab.bounding_boxes(css(pressed_things)) {
+      if not is_in_place(box, before[index]) { return "key {at + 1}, {press}" }
+    }
+  }
+
+  none
+}
+
+test "no plot or button moves when words change, in any layout that's scrolled to its end" {
+  set_time_limit(180s)
+  (width, height, is_touched) = each(
+    (320, 568, true),
+    (390, 844, true),
+    (600, 700, true),
+    (640, 360, true),
+    (844, 390, true),
+    (890, 700, false),
+    (1280, 560, false),
+  )
+
+  tab = if is_touched { open_phone(width, height) } else { open_tab("/") }
+  tab.resize(width, height)
+  tab.set_frame_rate(20)
+  for _ in 0..2 { scroll_down(tab, 2000.0) }
+
+  // Each kind of advice and of caption comes and goes, for both teams, and then the field sprouts.
+  undo = "ctrl+z"
+  expect first_to_move_anything(tab, "n t w s . s b h {undo} {undo} x h {undo} {undo} m") is none
+  expect first_to_move_anything(tab, "h h h h h h h h h") is none
+  expect tab.is_visible("Kitchen Plot has sprouted!")
+  expect first_to_move_anything(tab, undo) is none
+
+  // The cursor crosses furrows with longer descriptions, and thousands of ways.
+  visit_field(tab, "World's End")
+  for _ in 0..2 { scroll_down(tab, 2000.0) }
+  expect first_to_move_anything(tab, "w {"down ".repeat(7)} t {"right ".repeat(7)} h") is none
 }
