@@ -27,6 +27,11 @@ one has only been tried in Chromium.
 - "Fields" shows which have sprouted, and which are half done.
 - "How to play" lists the keys. Your work is kept in the browser.
 
+## What the page must always do
+
+- No plot or button moves because words appear, change or go, however far the page is scrolled. So the
+  advice, the caption and the strip's heading each keep the room that their longest words take.
+
 ## Where the brief was silent
 
 - A blank plot counts as bare, so a field is solved without crossing anything off.
@@ -135,6 +140,7 @@ These are only tested:
 - When Show ways goes off or back to way 1, and that a nudge or a small hint reports a wrong mark as
   Hint does.
 - Which fields open country offers, and which are shown as half done.
+- That nothing moves when words change, at seven sizes of screen, each scrolled to its end.
 - How effort is measured, and the limit for each size.
 - All that the page does and draws: dragging and interrupted touches, double clicks, keys, undo,
   saving, two tabs, resizing, a phone held either way, the signs, the strip, the way that's drawn, its

@@ -32,6 +32,13 @@
   box-shadow: 0 0 0 1px var(--parchment-edge), 0 6px 18px #2c401a40;
 }
 
+/* Words that change lie over the longest that they can be, which is there even while it's unseen.
+   Otherwise the page would change its length, and move things from under the player's finger. */
+:where(.keeps-room) { display: grid; align-items: center; }
+.keeps-room > *, .keeps-room::before { grid-area: 1 / 1; }
+.keeps-room[data-longest]::before { content: attr(data-longest); visibility: hidden; }
+.unseen { visibility: hidden; }
+
 :where(button:not(.primary, .ghost, .plain, .segmented > *)) {
   background: #eee2c4;
 }

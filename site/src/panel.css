@@ -70,7 +70,9 @@ h1 {
   .asking :global(svg) { display: none; }
 }
 
-.guidance, .advice {
+.guidance { align-items: start; }
+
+.introduction, .advice {
   display: grid;
   align-content: start;
   gap: 0.6rem;

@@ -97,8 +97,20 @@ view Moves() {
   </div>
 }
 
+// The introduction is the longest of these, and keeps its room while another is shown in its place.
 view Guidance() {
-  <div class="guidance" role="status">
+  <div class="guidance keeps-room" role="status">
+    <div class="introduction" class.unseen={game.is_solved or advice.current is not none}>
+      <p>
+        "Click or drag to sow the field. Each sign lists the sown runs along one winding furrow. "
+        "Runs have a gap between them, and may bend around a turn."
+      </p>
+      <p>
+        <strong>"Nobody saw which end the oxen started from,"</strong>
+        " so a list may read from A or from B."
+      </p>
+      <Example/>
+    </div>
     if game.is_solved {
       <div class="advice">
         <h3>"{game.place.title()} has sprouted!"</h3>
@@ -114,16 +126,6 @@ view Guidance() {
           <button class="small" on.click={advice.rub_out_mistakes()}>"Rub out wrong marks"</button>
         }
       </div>
-    } else {
-      <p>
-        "Click or drag to sow the field. Each sign lists the sown runs along one winding furrow. "
-        "Runs have a gap between them, and may bend around a turn."
-      </p>
-      <p>
-        <strong>"Nobody saw which end the oxen started from,"</strong>
-        " so a list may read from A or from B."
-      </p>
-      <Example/>
     }
   </div>
 }

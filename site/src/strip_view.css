@@ -15,7 +15,7 @@ header {
 
 hgroup { text-align: center; }
 hgroup * { margin: 0; }
-hgroup p { font-size: 0.85rem; }
+hgroup p { font-size: 0.85rem; font-variant-numeric: tabular-nums; }
 h3 { color: var(--team); }
 
 /* The height is fixed, so that the field above doesn't jump when another furrow is selected. */
@@ -41,5 +41,6 @@ h3 { color: var(--team); }
   .strip { gap: 0.1rem; padding-block: 0.3rem; }
   header { justify-content: space-between; gap: 0.25rem; }
   h3 { display: none; }
+  hgroup p { line-height: 1.2; }
   .strip-canvas { height: 4.75rem; }
 }

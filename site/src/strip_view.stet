@@ -10,7 +10,9 @@ import ./selection
 import ./showing
 import ./sprouting
 import ./ways_view { WaysView }
-import ./words { describe_furrow, describe_row, spell_marks, team_name }
+import ./words {
+  describe_furrow, describe_row, longest_furrow_description, spell_marks, strip_heading,
+}
 
 var pixels = Pixels {}
 live straightened = Strip(game.puzzle.land, selection.furrow, @pixels.width)
@@ -57,8 +59,12 @@ pub view StripView() {
     <header>
       <StartButton end={:a}/>
       <hgroup>
-        <h3>"{team_name(selection.team)} furrow, straightened"</h3>
-        <p>{describe_furrow(@marks.size, @straightened.turns.size)}</p>
+        <h3 class="keeps-room" data-longest={strip_heading(:north_south)}>
+          <span>{strip_heading(selection.team)}</span>
+        </h3>
+        <p class="keeps-room" data-longest={longest_furrow_description}>
+          <span>{describe_furrow(@marks.size, @straightened.turns.size)}</span>
+        </p>
       </hgroup>
       <StartButton end={:b}/>
     </header>

@@ -14,7 +14,6 @@
 .telling {
   position: relative;
   flex: 0 0 20em;
-  min-height: 1lh;
   color: var(--way);
   font-weight: 600;
   font-variant-numeric: tabular-nums;

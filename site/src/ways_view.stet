@@ -2,7 +2,7 @@
 import icons { Icon }
 import ./game
 import ./showing
-import ./words { describe_way, explain_no_way, spell_marks }
+import ./words { describe_way, explain_no_way, longest_caption, spell_marks }
 
 pub view WaysView() {
   <div class="ways" role="group" aria-label="Ways">
@@ -36,7 +36,12 @@ view StepButton(label: Str, distance: Int) {
 }
 
 view Caption() {
-  <div class="telling" aria-live="polite" aria-atomic="true">
+  <div
+    class="telling keeps-room"
+    data-longest={longest_caption}
+    aria-live="polite"
+    aria-atomic="true"
+  >
     if showing.way is some(way) {
       <p class="caption">{describe_way(way, showing.position, showing.offered.size)}</p>
       <p class="sr-only">"From A to B: {spell_marks(way.marks())}"</p>

@@ -24,10 +24,15 @@ pub fn describe_plot(land: Land, plot: Int, marks: [Mark]) -> Text {
   "Row {land.row(plot) + 1}, column {land.column(plot) + 1}: {marks[plot].name}"
 }
 
+pub fn strip_heading(team: Team) -> Text { "{team_name(team)} furrow, straightened" }
+
 pub fn describe_furrow(plots: Int, turns: Int) -> Text {
   winding = if turns == 0 { "no turns" } else { turns.with_noun("turn", "turns") }
   "{plots.with_noun("plot", "plots")}, {winding}"
 }
+
+// No furrow has more than 20 plots.
+pub const longest_furrow_description = describe_furrow(20, 0)
 
 // The marks are the whole field's, from before the hint filled in `filled` plots.
 pub fn explain_hint(furrow: Furrow, marks: [Mark], filled: Int) -> Text {
@@ -81,6 +86,9 @@ pub fn describe_way(way: Way, position: Int, count: Int) -> Text {
   start = way.start?.letter else "either end"
   "Way {(position + 1).with_commas()} of {count.with_commas()}, from {start}"
 }
+
+// No furrow is long enough to have 10,000 ways from one end.
+pub const longest_caption = "No way from A, but 9,999 are left from B"
 
 // No way is shown, so any that fit the marks are from the end that isn't noted.
 pub fn explain_no_way(fitting: [Way]) -> Text {
