@@ -51,7 +51,7 @@ test "a touch that's interrupted leaves no marks" {
   expect drawn_field(tab) == ".... .... .... ...#"
 }
 
-test "a second finger neither joins a stroke nor ends it" {
+test "a second finger calls off the first one's stroke, and begins none" {
   tab = open_tab("/")
   (from, to) = (field_pixel(tab, 0, 0), field_pixel(tab, 1, 0))
   (canvas, stray) = if each(true, false) {
@@ -65,7 +65,7 @@ test "a second finger neither joins a stroke nor ends it" {
   tab.finger_up(finger: 2)
   tab.finger_move(css("#field"), to.x, to.y)
   tab.finger_up()
-  expect drawn_field(tab) == "##.. .... .... ...."
+  expect drawn_field(tab) == ".... .... .... ...."
 }
 
 test "a drag over a hedge that runs in sows the soil on both sides, and that's saved" {
