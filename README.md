@@ -12,6 +12,7 @@ Run `stet run --watch`, and open the address that it prints. Stet's pages are ex
 one has only been tried in Chromium.
 
 - Click or drag to sow, in the field or in the strip below it. The right button or Shift crosses off.
+- Two fingers zoom, and move about the zoomed page. One finger marks, zoomed or not.
 - Choose a sign to straighten its furrow in the strip, where its list is drawn to scale from each end.
 - "Starts at A" and "Starts at B" stand an ox at that end, as your own reminder.
 - "Nudge" selects the easiest furrow, and says how many ways it has left and how many plots they
@@ -31,6 +32,9 @@ one has only been tried in Chromium.
 
 - No plot or button moves because words appear, change or go, however far the page is scrolled. So the
   advice, the caption and the strip's heading each keep the room that their longest words take.
+- A pinch changes no mark, no noted start, and nothing that Undo or Redo would do. A second finger calls
+  off the first one's stroke, and begins none. That holds even if it lands outside the field and the
+  strip, since the browser zooms then too. It doesn't call off a mouse's stroke or a pen's.
 
 ## Where the brief was silent
 
@@ -141,6 +145,7 @@ These are only tested:
   Hint does.
 - Which fields open country offers, and which are shown as half done.
 - That nothing moves when words change, at seven sizes of screen, each scrolled to its end.
+- That two fingers mark nothing, and that they zoom and move about the page (`test/pinch.mjs`).
 - How effort is measured, and the limit for each size.
 - All that the page does and draws: dragging and interrupted touches, double clicks, keys, undo,
   saving, two tabs, resizing, a phone held either way, the signs, the strip, the way that's drawn, its
@@ -159,4 +164,5 @@ catch that.
 
 The page uses Stet's look, icons, dialog, tooltips, shortcuts and extra/undo. It leaves out toasts,
 because a hint's explanation has to stay while it's studied, and tabs, because choosing a team redraws
-the one field and doesn't change panels.
+the one field and doesn't change panels. It leaves out extra/zoomable and extra/gestures, because they
+pan with one finger, which marks here, and because the browser's own zoom enlarges the whole page.

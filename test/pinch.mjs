@@ -35,7 +35,7 @@ await withChromium(async (open) => {
     await tab.click("Fields");
     await tab.click(title);
     const { x, y } = await middleOf(tab, canvas);
-    await gesture(tab, [{ x, y, dx: -40 }, { x: x + 60, y, dx: 40 }]);
+    await gesture(tab, [{ x, y, dx: -100 }, { x: x + 60, y, dx: 100 }]);
     assert.ok((await tab.read("visualViewport.scale")) > 1.5, `a pinch on ${canvas} zooms`);
 
     const left = await tab.read("visualViewport.offsetLeft");

@@ -4,6 +4,7 @@ import ./field_view { FieldView }
 import ./help_view { HelpDialog }
 import ./keys
 import ./panel { Panel }
+import ./plot_canvas { call_off_for_pinch }
 import ./strip_view { StripView }
 
 type Popup = farm | help
@@ -11,7 +12,11 @@ type Popup = farm | help
 view Page() {
   var opened: Popup? = none
 
-  <main class="page light" on.keydown={keys.press(event)}>
+  <main
+    class="page light"
+    on.keydown={keys.press(event)}
+    on.pointerdown={call_off_for_pinch(event)}
+  >
     <Panel on.open_farm={@opened = :farm} on.open_help={@opened = :help}/>
     <FieldView/>
     <StripView/>

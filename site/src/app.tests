@@ -30,6 +30,12 @@ test "the help explains the nudge, the small hint and the ways, and lists their 
   }
 }
 
+test "the help says what two fingers do" {
+  tab = open_tab("/")
+  tab.click("How to play")
+  expect tab.has_text(css(".rules"), "Two fingers pinch to zoom")
+}
+
 test "the widest field fits a phone, with its strip below it" {
   tab = open_tab("/")
   tab.resize(360, 740)

@@ -24,6 +24,11 @@ pub view HelpDialog(on.close) {
             "The right button or Shift uses the other tool. Crossing off bare plots is optional."
           </li>
           <li>
+            <strong>"Two fingers"</strong>
+            " pinch to zoom, and move about the zoomed page. They mark nothing, "
+            "so a second finger calls off the first one’s stroke. One finger marks, zoomed or not."
+          </li>
+          <li>
             <strong>"Choose a sign"</strong>
             " to straighten its furrow. "
             "The bars under the strip are its list, drawn to scale from each end. "

@@ -2,6 +2,6 @@
   position: absolute;
   width: 100%;
   height: 100%;
-  touch-action: none;
+  touch-action: pinch-zoom;
   cursor: pointer;
 }

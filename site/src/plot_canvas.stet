@@ -6,13 +6,27 @@ import ./selection
 import ./titled_dialog { repeats_dialog_press }
 
 pub data Pixels { width: F64 = 0.0, height: F64 = 0.0 }
-data Drag { pointer: Int, last: Point }
+data Drag { pointer: Int, is_finger: Bool, last: Point }
+
+// The field and the strip share this, since there's one stroke at a time.
+var drag: Drag? = none
+
+// This has to hear every press on the page. Two fingers are a pinch wherever the second one lands,
+// and once the first has dragged, the browser zooms without canceling it.
+pub fn call_off_for_pinch(event: PointerEvent) {
+  if is_extra_finger(event) and @drag?.is_finger == true {
+    @drag = none
+    game.drop_stroke()
+  }
+}
+
+fn is_extra_finger(event: PointerEvent) -> Bool {
+  event.touch and browser.event_of(event.handle)?.as<browser.PointerEvent>()?.is_primary == false
+}
 
 // `area` is what the canvas shows. `plots` has a row for each unit down from the origin, and gives
 // the plot that's drawn in each unit of that row. `on.resize` is sent the size in pixels.
 pub view PlotCanvas(area: Area, plots: [List<Int?>], on.resize: Pixels, ...canvas) {
-  var drag: Drag? = none
-
   fn point_of(event: PointerEvent) -> Point {
     area.point_at(Point(event.x, event.y), event.width, event.height)
   }
@@ -24,10 +38,11 @@ pub view PlotCanvas(area: Area, plots: [List<Int?>], on.resize: Pixels, ...canva
 
   fn press(event: PointerEvent) {
     if @drag is not none or event.button is not (0 | 2) or repeats_dialog_press(event) { return }
+    if is_extra_finger(event) { return }
     plot = plot_at(point_of(event)) else return
     selection.move_to(plot)
     if not game.can_begin_stroke { return }
-    @drag = Drag { pointer: event.id, last: point_of(event) }
+    @drag = Drag { pointer: event.id, is_finger: event.touch, last: point_of(event) }
     game.begin_stroke(plot, uses_other_tool: event.button == 2 or event.shift)
   }
 
@@ -41,7 +56,7 @@ pub view PlotCanvas(area: Area, plots: [List<Int?>], on.resize: Pixels, ...canva
       if plot_at(point) is some(plot) { game.extend_stroke(plot) }
     }
 
-    @drag = Drag { pointer: event.id, last: point_of(event) }
+    @drag = Drag { ..drag_so_far, last: point_of(event) }
   }
 
   fn release(event: PointerEvent, is_canceled: Bool) {

@@ -71,9 +71,9 @@ test "a second finger calls off the first one's stroke, and begins none" {
   expect drawn_field(tab) == ".... .... .... ...."
 }
 
-type Spot = plot | hedge | sign | strip | title
+type Spot = plot | hedge | sign | strip | title | disabled_button
 
-// Two fingers on the same kind of spot are one above the other, or side by side in the strip.
+// Two fingers on the same kind of spot land a little apart.
 fn Spot.on_page(self, tab: BrowserTab, finger: Int) -> Point {
   (target, pixel) = match self {
     :plot => ("#field", field_pixel(tab, 1, finger))
@@ -81,6 +81,7 @@ fn Spot.on_page(self, tab: BrowserTab, finger: Int) -> Point {
     :sign => (".sign[aria-label*=' 1 2 2']", Point(8.0, 20.0 * F64(finger)))
     :strip => ("#strip", strip_pixel(tab, 2 * finger))
     :title => ("h1", Point(60.0 * F64(finger), 10.0))
+    :disabled_button => (".ways > button:last-child", Point(30.0 * F64(finger), 20.0))
   }
 
   (box, page) = (tab.bounding_box(css(target)), tab.bounding_box(css(".page")))
@@ -112,12 +113,13 @@ fn Gesture.make(self, tab: BrowserTab, first: Point, second: Point) {
 test "two fingers change no mark, note, undo or redo, wherever they land and however they move" {
   set_time_limit(180s)
   gesture = each(Gesture.all)
-  tab = open_phone(390, 844)
+  tab = open_phone(390, 1200)  // The whole page fits, so two fingers can't scroll a spot away.
   press_all(tab, "b s right x ctrl+z")
   saved = tab.stored(:local, "diary")
-  for first in Spot.all {
-    for second in Spot.all {
-      gesture.make(tab, first.on_page(tab, 1), second.on_page(tab, 2))
+  spots = Spot.all.map(spot => (spot, spot.on_page(tab, 1), spot.on_page(tab, 2)))
+  for (first, here, _) in spots {
+    for (second, _, there) in spots {
+      gesture.make(tab, here, there)
       expect (first, second, tab.stored(:local, "diary")) == (first, second, saved)
     }
   }
