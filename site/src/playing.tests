@@ -113,11 +113,15 @@ pub fn strip_pixel(tab: BrowserTab, at: Int, within: Point = Point(0.5, 0.5)) ->
   strip_frame(tab).pixel(at, 0, within: within)
 }
 
+pub fn point_in_strip(tab: BrowserTab, at: Int) {
+  pixel = strip_pixel(tab, at)
+  tab.point_at(css("#strip"), pixel.x, pixel.y)
+}
+
 pub fn drag_along_strip(tab: BrowserTab, from: Int, to: Int) {
-  (start, end) = (strip_pixel(tab, from), strip_pixel(tab, to))
-  tab.point_at(css("#strip"), start.x, start.y)
+  point_in_strip(tab, from)
   tab.pointer_down()
-  tab.point_at(css("#strip"), end.x, end.y)
+  point_in_strip(tab, to)
   tab.pointer_up()
 }
 

@@ -1,7 +1,7 @@
 import test_tabs { css, open_tab }
 import ./playing {
   drag_along_strip, drag_over, drawn_field, drawn_rulers, drawn_sprigs, drawn_strip, hex_at,
-  open_field, strip_pixel,
+  open_field, point_in_strip, selected_sign, strip_pixel,
 }
 
 with test_tabs
@@ -24,6 +24,44 @@ test "a run that's sown along the strip goes around the turn in the field" {
   tab.click("East–west furrow: 4 1, open")
   drag_along_strip(tab, 3, 6)
   expect drawn_field(tab) == ".... .... #... ###."
+}
+
+test "a drag in the strip keeps its plots when T selects another furrow, and takes no more" {
+  tab = open_tab("/")
+  point_in_strip(tab, 0)
+  tab.pointer_down()
+  point_in_strip(tab, 2)
+  tab.press("t")
+  point_in_strip(tab, 5)
+  tab.pointer_up()
+  expect drawn_field(tab) == "###. .... .... ...."
+  tab.click("Undo")
+  expect drawn_field(tab) == ".... .... .... ...."
+}
+
+test "a press in the strip doesn't slip into the furrow that a hint selects" {
+  tab = open_tab("/")
+  tab.click("North–south furrow: 1 2 2, open")
+  pixel = strip_pixel(tab, 1)
+  tab.point_at(css("#strip"), pixel.x, pixel.y)
+  tab.pointer_down()
+  tab.press("h")
+  tab.point_at(css("#strip"), pixel.x + 1.0, pixel.y)
+  tab.pointer_up()
+  expect drawn_field(tab) == "#.#. #.#. ..#. ...."
+  tab.click("Undo")
+  expect drawn_field(tab) == "#.#. #.#. .... ...."
+}
+
+test "a drag in the strip goes on after a nudge that selects the same furrow" {
+  tab = open_tab("/")
+  point_in_strip(tab, 0)
+  tab.pointer_down()
+  point_in_strip(tab, 1)
+  tab.press("n")
+  point_in_strip(tab, 3)
+  tab.pointer_up()
+  expect drawn_field(tab) == "#### .... .... ...."
 }
 
 test "each furrow remembers which end the player thinks it starts at" {
