@@ -1,7 +1,8 @@
 import test_tabs { css, open_tab }
+import ./keys
 import ./playing {
   drag_along_strip, drag_over, drawn_field, drawn_rulers, drawn_sprigs, drawn_strip, hex_at,
-  open_field, point_in_strip, selected_sign, strip_pixel,
+  open_field, point_at_plot, point_in_strip, press_all, selected_sign, strip_pixel,
 }
 
 with test_tabs
@@ -62,6 +63,47 @@ test "a drag in the strip goes on after a nudge that selects the same furrow" {
   point_in_strip(tab, 3)
   tab.pointer_up()
   expect drawn_field(tab) == "#### .... .... ...."
+}
+
+// Every key that the page has, now or later, and two pairs that lead away and back.
+fn keys_to_try() -> List<Text> {
+  keys.commands.map(command => command.keys.replace("mod", "ctrl")) + ["t t", "up down"]
+}
+
+test "whatever is pressed, a drag in the strip takes its own furrow's plots until it's left" {
+  set_time_limit(120s)
+  presses = each(keys_to_try())
+
+  // The 4 1 goes west along row 2 and back along row 3, and decides nothing, so all help leaves it.
+  tab = open_tab("/")
+  tab.click("East–west furrow: 4 1, open")
+  point_in_strip(tab, 0)
+  tab.pointer_down()
+  point_in_strip(tab, 1)
+  var has_left = false
+  for press in presses.words() {
+    tab.press(press)
+    has_left = has_left or selected_sign(tab) != "4 1"
+  }
+
+  var expected: List<Text> = drawn_field(tab).words().list().map(row => "{row}")
+  if not has_left and presses != "ctrl+z" {
+    for row in 2..4 { expected[row] = expected[row].replace(".", "#") }
+  }
+
+  point_in_strip(tab, 7)
+  tab.pointer_up()
+  expect drawn_field(tab) == expected.join(" ")
+}
+
+test "a drag in the field goes on, whichever furrow is selected" {
+  tab = open_tab("/")
+  point_at_plot(tab, 0, 3)
+  tab.pointer_down()
+  press_all(tab, each("t", "n"))
+  point_at_plot(tab, 2, 3)
+  tab.pointer_up()
+  expect drawn_field(tab) == ".... .... .... ###."
 }
 
 test "each furrow remembers which end the player thinks it starts at" {
