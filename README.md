@@ -35,6 +35,8 @@ one has only been tried in Chromium.
 - A pinch changes no mark, no noted start, and nothing that Undo or Redo would do. A second finger calls
   off the first one's stroke, and begins none. That holds even if it lands outside the field and the
   strip, since the browser zooms then too. It doesn't call off a mouse's stroke or a pen's.
+- A drag in the strip marks only plots of the furrow that it began in. Once another is selected, it takes
+  no more, even if its own is selected again. Letting go saves those that it had, as one move.
 
 ## Where the brief was silent
 
@@ -146,6 +148,7 @@ These are only tested:
 - Which fields open country offers, and which are shown as half done.
 - That nothing moves when words change, at seven sizes of screen, each scrolled to its end.
 - That two fingers mark nothing, and that they zoom and move about the page (`test/pinch.mjs`).
+- That a drag in the strip keeps to its furrow, whichever key is pressed.
 - How effort is measured, and the limit for each size.
 - All that the page does and draws: dragging and interrupted touches, double clicks, keys, undo,
   saving, two tabs, resizing, a phone held either way, the signs, the strip, the way that's drawn, its

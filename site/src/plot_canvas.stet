@@ -6,10 +6,25 @@ import ./selection
 import ./titled_dialog { repeats_dialog_press }
 
 pub data Pixels { width: F64 = 0.0, height: F64 = 0.0 }
-data Drag { pointer: Int, is_finger: Bool, last: Point }
+
+// A drag that's stopped takes no more plots, but is still saved when it's let go.
+data Drag {
+  pointer: Int,
+  is_finger: Bool,
+  is_in_strip: Bool,
+  is_stopped: Bool = false,
+  last: Point,
+}
 
 // The field and the strip share this, since there's one stroke at a time.
 var drag: Drag? = none
+
+// The strip now has another furrow's plots under the pointer.
+task stop_drag_in_strip {
+  restart on selection.selected
+
+  if edit @drag is some(held) and held.is_in_strip { held.is_stopped = true }
+}
 
 // This has to hear every press on the page. Two fingers are a pinch wherever the second one lands,
 // and once the first has dragged, the browser zooms without canceling it.
@@ -26,7 +41,13 @@ fn is_extra_finger(event: PointerEvent) -> Bool {
 
 // `area` is what the canvas shows. `plots` has a row for each unit down from the origin, and gives
 // the plot that's drawn in each unit of that row. `on.resize` is sent the size in pixels.
-pub view PlotCanvas(area: Area, plots: [List<Int?>], on.resize: Pixels, ...canvas) {
+pub view PlotCanvas(
+  area: Area,
+  plots: [List<Int?>],
+  is_strip: Bool = false,
+  on.resize: Pixels,
+  ...canvas,
+) {
   fn point_of(event: PointerEvent) -> Point {
     area.point_at(Point(event.x, event.y), event.width, event.height)
   }
@@ -42,14 +63,20 @@ pub view PlotCanvas(area: Area, plots: [List<Int?>], on.resize: Pixels, ...canva
     plot = plot_at(point_of(event)) else return
     selection.move_to(plot)
     if not game.can_begin_stroke { return }
-    @drag = Drag { pointer: event.id, is_finger: event.touch, last: point_of(event) }
+    @drag = Drag {
+      pointer: event.id,
+      is_finger: event.touch,
+      is_in_strip: is_strip,
+      last: point_of(event),
+    }
+
     game.begin_stroke(plot, uses_other_tool: event.button == 2 or event.shift)
   }
 
   fn move(event: PointerEvent) {
     selection.hover(plot_at(point_of(event)))
     drag_so_far = @drag else return
-    if drag_so_far.pointer != event.id { return }
+    if drag_so_far.pointer != event.id or drag_so_far.is_stopped { return }
 
     // A quick hand crosses several plots between two events.
     for point in drag_so_far.last.steps_to(point_of(event)) {

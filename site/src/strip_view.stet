@@ -74,6 +74,7 @@ pub view StripView() {
         aria-label="From A to B: {spell_marks(@marks)}"
         area={@straightened.area()}
         plots={[selection.furrow.plots.map(plot => some(plot))]}
+        is_strip={true}
         on.resize={@pixels = value}
       />
       if showing.is_on {
