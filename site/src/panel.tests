@@ -94,3 +94,47 @@ test "no plot or button moves when words change, in any layout that's scrolled t
   for _ in 0..2 { scroll_down(tab, 2000.0) }
   expect first_to_move_anything(tab, "w {"down ".repeat(7)} t {"right ".repeat(7)} h") is none
 }
+
+const rub_out = "Rub out wrong marks"
+
+// Scrolls no further than it takes to bring the whole button onto a screen of this height.
+fn scroll_to_reach(tab: BrowserTab, label: Str, height: Int) {
+  box = tab.bounding_box(label)
+  tab.scroll_by(css(".strip header"), 0.0, max(box.y + box.height - F64(height), 0.0).ceil())
+  wait(700ms)
+}
+
+// The report has to be wholly on the screen, with nothing clipping it or lying over it.
+fn expect_report_in_view(tab: BrowserTab, width: Int, height: Int) {
+  for target in [css(".mistake p"), rub_out] {
+    box = tab.bounding_box(target)
+    expect box.x >= 0.0 and box.x + box.width <= F64(width)
+    expect box.y >= 0.0 and box.y + box.height <= F64(height)
+
+    // Pointing fails if something else is there, and scrolls if it has to.
+    for y in [1.0, box.height - 1.0] { tab.point_at(target, box.width / 2.0, y) }
+    expect is_in_place(tab.bounding_box(target), box)
+  }
+}
+
+test "on a short screen, the report of a wrong mark is in view, and so is its button" {
+  set_time_limit(120s)
+  (width, height) = each((640, 360), (844, 340), (844, 390), (375, 667), (390, 844))
+  tab = open_phone(width, height)
+  for label in ["Small hint", "Nudge", "Hint"] {
+    tab.press("x")
+    scroll_to_reach(tab, label, height)
+    button = tab.bounding_box(label)
+    for _ in 0..2 {
+      tap_spot(tab, button)
+      expect tab.has_text(css(".mistake p"), "4\u{a0}1\u{a0}1")
+      expect_report_in_view(tab, width, height)
+      expect is_in_place(tab.bounding_box(label), button)
+    }
+
+    expect drawn_field(tab) == "x... .... .... ...."
+    tap_spot(tab, tab.bounding_box(rub_out))
+    expect drawn_field(tab) == ".... .... .... ...." and not tab.is_visible(rub_out)
+    tab.reload()  // Or the same cross would bring the same report back.
+  }
+}
