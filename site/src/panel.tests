@@ -1,5 +1,5 @@
 import test_tabs { BoundingBox, BrowserTab, css, open_tab, wait }
-import ./playing { drawn_field, open_phone, tap_spot, visit_field }
+import ./playing { drawn_field, field_pixel, open_phone, press_all, tap_spot, visit_field }
 
 with test_tabs
 
@@ -137,4 +137,48 @@ test "on a short screen, the report of a wrong mark is in view, and so is its bu
     expect drawn_field(tab) == ".... .... .... ...." and not tab.is_visible(rub_out)
     tab.reload()  // Or the same cross would bring the same report back.
   }
+}
+
+test "the report is in view and in nothing's way, however far any screen is scrolled" {
+  set_time_limit(120s)
+  (width, height) = each(
+    (320, 568),
+    (375, 667),
+    (390, 844),
+    (600, 700),
+    (800, 600),
+    (640, 360),
+    (844, 340),
+    (844, 390),
+    (1024, 600),
+    (1280, 800),
+  )
+
+  // This field's plots and signs come nearest to its edges. The cross is in its last row.
+  tab = open_phone(width, height)
+  visit_field(tab, "World's End")
+  press_all(tab, "{"down ".repeat(9)} right x")
+  scroll_to_reach(tab, "Hint", height)
+  tap_spot(tab, tab.bounding_box("Hint"))
+  expect_report_in_view(tab, width, height)
+  for part in [css(".mistake p"), rub_out].map(target => tab.bounding_box(target)) {
+    expect tab.bounding_boxes(css(pressed_things)).filter(box => box.overlaps(part)) == []
+  }
+
+  scroll_down(tab, 2000.0)
+  expect_report_in_view(tab, width, height)
+  expect not tab.bounding_box(css(".moves")).overlaps(tab.bounding_box(rub_out))
+}
+
+test "a mark that's been reported can be mended by hand, and the report then goes" {
+  (width, height) = each((640, 360), (375, 667))
+  tab = open_phone(width, height)
+  tab.press("x")
+  scroll_to_reach(tab, "Hint", height)
+  for label in ["Hint", "Cross off"] { tap_spot(tab, tab.bounding_box(label)) }
+  expect tab.is_visible(rub_out)
+  pixel = field_pixel(tab, 0, 0)
+  tab.finger_down(css("#field"), pixel.x, pixel.y)
+  tab.finger_up()
+  expect drawn_field(tab) == ".... .... .... ...." and not tab.is_visible(rub_out)
 }
