@@ -37,6 +37,10 @@ one has only been tried in Chromium.
   strip, since the browser zooms then too. It doesn't call off a mouse's stroke or a pen's.
 - A drag in the strip marks only plots of the furrow that it began in. Once another is selected, it takes
   no more, even if its own is selected again. Letting go saves those that it had, as one move.
+- On a small screen, the report of a wrong mark is in view as soon as it's asked for. Its words are above
+  the strip, or over the title on a short, wide screen, and its button is between the two start buttons.
+  So it covers no plot, sign or button. If that place is scrolled away, it stays at the top of the screen,
+  and passes behind the buttons that ask for it.
 
 ## Where the brief was silent
 
@@ -149,6 +153,7 @@ These are only tested:
 - That nothing moves when words change, at seven sizes of screen, each scrolled to its end.
 - That two fingers mark nothing, and that they zoom and move about the page (`test/pinch.mjs`).
 - That a drag in the strip keeps to its furrow, whichever key is pressed.
+- That the report of a wrong mark is in view and covers nothing, at ten sizes of screen.
 - How effort is measured, and the limit for each size.
 - All that the page does and draws: dragging and interrupted touches, double clicks, keys, undo,
   saving, two tabs, resizing, a phone held either way, the signs, the strip, the way that's drawn, its

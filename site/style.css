@@ -15,6 +15,7 @@
 .north_south { --team: #2a6496; }
 
 .page {
+  position: relative;
   display: grid;
   grid-template: "panel field" minmax(0, 1fr) "panel strip" auto / 19rem minmax(0, 1fr);
   gap: 0.75rem 1rem;

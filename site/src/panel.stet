@@ -120,12 +120,18 @@ view Guidance() {
         </button>
       </div>
     } else if advice.current is some(given) {
-      <div class="advice" class.mistake={given.is_about_mistake}>
-        <p>{given.text}</p>
-        if given.is_about_mistake {
-          <button class="small" on.click={advice.rub_out_mistakes()}>"Rub out wrong marks"</button>
-        }
-      </div>
+      if given.is_about_mistake {
+        <div class="report">
+          <div class="advice mistake">
+            <p>{given.text}</p>
+            <button class="small" on.click={advice.rub_out_mistakes()}>
+              "Rub out wrong marks"
+            </button>
+          </div>
+        </div>
+      } else {
+        <div class="advice"><p>{given.text}</p></div>
+      }
     }
   </div>
 }

@@ -117,6 +117,11 @@ fn expect_report_in_view(tab: BrowserTab, width: Int, height: Int) {
   }
 }
 
+fn covered_by_report(tab: BrowserTab) -> List<BoundingBox> {
+  parts = tab.bounding_boxes(css(".mistake, .mistake button"))
+  tab.bounding_boxes(css(pressed_things)).filter(box => parts.any(part => part.overlaps(box)))
+}
+
 test "on a short screen, the report of a wrong mark is in view, and so is its button" {
   set_time_limit(120s)
   (width, height) = each((640, 360), (844, 340), (844, 390), (375, 667), (390, 844))
@@ -129,7 +134,7 @@ test "on a short screen, the report of a wrong mark is in view, and so is its bu
       tap_spot(tab, button)
       expect tab.has_text(css(".mistake p"), "4\u{a0}1\u{a0}1")
       expect_report_in_view(tab, width, height)
-      expect is_in_place(tab.bounding_box(label), button)
+      expect is_in_place(tab.bounding_box(label), button) and covered_by_report(tab) == []
     }
 
     expect drawn_field(tab) == "x... .... .... ...."
@@ -150,24 +155,37 @@ test "the report is in view and in nothing's way, however far any screen is scro
     (640, 360),
     (844, 340),
     (844, 390),
-    (1024, 600),
+    (1024, 545),
     (1280, 800),
   )
 
-  // This field's plots and signs come nearest to its edges. The cross is in its last row.
+  // The wrong cross is in the largest field's last row.
   tab = open_phone(width, height)
   visit_field(tab, "World's End")
   press_all(tab, "{"down ".repeat(9)} right x")
   scroll_to_reach(tab, "Hint", height)
   tap_spot(tab, tab.bounding_box("Hint"))
   expect_report_in_view(tab, width, height)
-  for part in [css(".mistake p"), rub_out].map(target => tab.bounding_box(target)) {
-    expect tab.bounding_boxes(css(pressed_things)).filter(box => box.overlaps(part)) == []
-  }
-
+  expect covered_by_report(tab) == []
   scroll_down(tab, 2000.0)
   expect_report_in_view(tab, width, height)
-  expect not tab.bounding_box(css(".moves")).overlaps(tab.bounding_box(rub_out))
+}
+
+test "the report never covers the button that asked for it, wherever that is on the screen" {
+  set_time_limit(120s)
+  (width, height) = each((568, 320), (320, 480), (375, 667))
+  tab = open_phone(width, height)
+  tab.press("x")
+  scroll_to_reach(tab, "Small hint", height)
+  for _ in 0..height / 30 {
+    button = tab.bounding_box("Small hint")
+    if button.y < 0.0 { break }
+    tap_spot(tab, button)
+    expect tab.is_visible(rub_out) and tab.is_focused("Small hint")
+    scroll_down(tab, 30.0)
+  }
+
+  expect drawn_field(tab) == "x... .... .... ...."
 }
 
 test "a mark that's been reported can be mended by hand, and the report then goes" {
