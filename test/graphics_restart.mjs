@@ -43,3 +43,14 @@ await withChromium(async (open) => {
   while (!(await tab.isDisabled("Hint"))) await tab.click("Hint");
   await expectRecovery(tab, "a sprouted field");
 });
+
+// Between them, these screens have every canvas. The whole picture is compared, so one that's added
+// to any of them is tested too.
+for (const label of ["Starts at B", "How to play", "Fields"]) {
+  await withChromium(async (open) => {
+    const tab = await open({ width: 1280, height: 800 });
+    await tab.click(label);
+    await expectRecovery(tab, `the screen after "${label}"`);
+    await expectRecovery(tab, `the screen after "${label}", a second time,`);
+  });
+}
