@@ -41,6 +41,8 @@ one has only been tried in Chromium.
   the strip, or over the title on a short, wide screen, and its button is between the two start buttons.
   So it covers no plot, sign or button. If that place is scrolled away, it stays at the top of the screen,
   and passes behind the buttons that ask for it.
+- When the browser restarts its graphics, every canvas is drawn again as it was, with no move, resize or
+  reload. That changes no mark, no noted start, and nothing that Undo or Redo would do.
 
 ## Where the brief was silent
 
@@ -154,6 +156,7 @@ These are only tested:
 - That two fingers mark nothing, and that they zoom and move about the page (`test/pinch.mjs`).
 - That a drag in the strip keeps to its furrow, whichever key is pressed.
 - That the report of a wrong mark is in view and covers nothing, at ten sizes of screen.
+- That every screen comes back after a real restart of Chromium's graphics (`test/graphics_restart.mjs`).
 - How effort is measured, and the limit for each size.
 - All that the page does and draws: dragging and interrupted touches, double clicks, keys, undo,
   saving, two tabs, resizing, a phone held either way, the signs, the strip, the way that's drawn, its

@@ -22,7 +22,10 @@ pub view Example() {
       <figure>
         <canvas
           aria-hidden="true"
-          on.mount={ResizeObserver(_ => draw_example(element, start)).observe(element)}
+          on.mount={
+            ResizeObserver(_ => draw_example(element, start)).observe(element)
+            element.on_contextrestored(_ => draw_example(element, start))
+          }
         ></canvas>
         <figcaption><strong>"3 1"</strong> ", from {start.letter}"</figcaption>
       </figure>

@@ -53,7 +53,13 @@ view FieldCard(place: Place, on.choose) {
     <canvas
       key={@label}
       aria-hidden="true"
-      on.mount={await draw_thumbnail(element, place, @puzzle, @has_sprouted)}
+      on.mount={
+        _ = await Window.next_frame()  // The canvas has no size until its dialog has opened.
+        loop {
+          draw_thumbnail(element, place, @puzzle, @has_sprouted)
+          _ = await element.next_contextrestored()
+        }
+      }
     ></canvas>
     <span>
       if @has_sprouted { <Icon name={icons.check}/> }
@@ -64,8 +70,6 @@ view FieldCard(place: Place, on.choose) {
 }
 
 fn draw_thumbnail(canvas: HTMLCanvasElement, place: Place, puzzle: Puzzle, has_sprouted: Bool) {
-  // The canvas has no size until its dialog has opened.
-  _ = await Window.next_frame()
   pen = Pen.fitted(canvas, hedged_area(puzzle.land)) else return
   sowing = puzzle.sowing.map(is_sown => is_sown and has_sprouted)
   draw_enclosure(pen, puzzle.land)

@@ -14,6 +14,7 @@ import ./sprouting
 import ./words { describe_plot, spell_list, team_name }
 
 var pixels = Pixels {}
+var wipes = 0  // A canvas comes back blank when the browser restarts its graphics.
 live scene = whole_scene(game.puzzle)
 
 live focus = Focus {
@@ -25,7 +26,7 @@ live focus = Focus {
 }
 
 task paint_scenery {
-  restart on game.puzzle, @pixels
+  restart on game.puzzle, @pixels, @wipes
 
   await next_draw()
   pen = Pen.fitted(document.element("canvas#scenery"), @scene) else return
@@ -33,7 +34,7 @@ task paint_scenery {
 }
 
 task paint_field {
-  restart on game.puzzle, game.marks, game.work.starts, @focus, sprouting.current, @pixels
+  restart on game.puzzle, game.marks, game.work.starts, @focus, sprouting.current, @pixels, @wipes
 
   await next_draw()
   pen = Pen.fitted(document.element("canvas#field"), @scene) else return
@@ -56,13 +57,18 @@ pub view FieldView() {
       style.--rows={@scene.height}
       style.--number={number_size(game.puzzle.land)}
     >
-      <canvas id="scenery" aria-hidden="true"></canvas>
+      <canvas
+        id="scenery"
+        aria-hidden="true"
+        on.mount={element.on_contextrestored(_ => @wipes += 1)}
+      ></canvas>
       <PlotCanvas
         id="field"
         aria-label="The field"
         area={@scene}
         plots={game.puzzle.land.rows()}
         on.resize={@pixels = value}
+        on.wipe={@wipes += 1}
       />
       for index, furrow in game.puzzle.furrows key index {
         <SignBoard furrow={furrow} index={index}/>

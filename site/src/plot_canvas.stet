@@ -41,11 +41,13 @@ fn is_extra_finger(event: PointerEvent) -> Bool {
 
 // `area` is what the canvas shows. `plots` has a row for each unit down from the origin, and gives
 // the plot that's drawn in each unit of that row. `on.resize` is sent the size in pixels.
+// `on.wipe` is called when the browser has restarted its graphics, which leaves the canvas blank.
 pub view PlotCanvas(
   area: Area,
   plots: [List<Int?>],
   is_strip: Bool = false,
   on.resize: Pixels,
+  on.wipe,
   ...canvas,
 ) {
   fn point_of(event: PointerEvent) -> Point {
@@ -95,7 +97,10 @@ pub view PlotCanvas(
   <canvas
     class="plots"
     role="img"
-    on.mount={ResizeObserver(_ => on.resize(size_of(element))).observe(element)}
+    on.mount={
+      ResizeObserver(_ => on.resize(size_of(element))).observe(element)
+      element.on_contextrestored(_ => on.wipe())
+    }
     on.pointerdown={press(event)}
     on.pointermove={move(event)}
     on.pointerleave={selection.hover(none)}

@@ -15,6 +15,7 @@ import ./words {
 }
 
 var pixels = Pixels {}
+var wipes = 0
 live straightened = Strip(game.puzzle.land, selection.furrow, @pixels.width)
 live marks = selection.furrow.straighten(game.marks)
 
@@ -35,7 +36,8 @@ pub view StripView() {
       showing.is_on,
       showing.way,
       sprouting.current,
-      @pixels
+      @pixels,
+      @wipes
 
     await next_draw()
     pen = Pen.fitted(document.element("canvas#strip"), @straightened.area()) else return
@@ -76,6 +78,7 @@ pub view StripView() {
         plots={[selection.furrow.plots.map(plot => some(plot))]}
         is_strip={true}
         on.resize={@pixels = value}
+        on.wipe={@wipes += 1}
       />
       if showing.is_on {
         for (end, agreed) in showing.rows key end {

@@ -21,7 +21,7 @@ export async function becomesTrue(seconds, condition) {
 
 // Serves $SITE, and gives `steps` a function that opens it in a tab with nothing saved.
 export async function withChromium(steps) {
-  const server = createServer(serveSite).listen(0, "127.0.0.1");
+  const server = createServer(serveSite).listen(0, "127.0.0.1").unref();
   await once(server, "listening");
   const profile = mkdtempSync(join(tmpdir(), "hedge-"));
   const chromium = spawn(
@@ -33,7 +33,7 @@ export async function withChromium(steps) {
   try {
     await steps((screen) => Tab.open(send, `http://127.0.0.1:${server.address().port}/`, screen));
   } finally {
-    chromium.kill();
+    send("Browser.close"); // If it were killed, its helpers would go on writing to the profile.
     await closed;
     server.close();
     rmSync(profile, { recursive: true, force: true, maxRetries: 5 });
