@@ -6,6 +6,11 @@ import { becomesTrue, sleep, withChromium } from "./support/chromium.mjs";
 const picture = async (tab) => (await tab.send("Page.captureScreenshot")).data;
 const saved = (tab) => tab.read("JSON.stringify(localStorage)");
 
+// Chromium doesn't always smooth a button's corners the same way twice, so the rest is hidden.
+const showOnlyCanvases = (tab) =>
+  tab.read(`document.head.appendChild(document.createElement("style")).textContent =
+    "body :not(canvas) { visibility: hidden } canvas { visibility: visible }"`);
+
 // Waits for the page to stop moving.
 async function stillPicture(tab) {
   for (let last; ; await sleep(500)) {
@@ -15,8 +20,9 @@ async function stillPicture(tab) {
   }
 }
 
-// Restarts the graphics, and expects the tab to look as it did and to have saved nothing new.
+// Restarts the graphics, and expects the canvases to look as they did, and nothing new to be saved.
 async function expectRecovery(tab, name) {
+  await showOnlyCanvases(tab);
   const [pictureBefore, savedBefore] = [await stillPicture(tab), await saved(tab)];
   await tab.read(`window.wasLost = false;
     document.addEventListener("contextlost", () => (window.wasLost = true), true)`);
@@ -44,7 +50,7 @@ await withChromium(async (open) => {
   await expectRecovery(tab, "a sprouted field");
 });
 
-// Between them, these screens have every canvas. The whole picture is compared, so one that's added
+// Between them, these screens have every canvas. All that they show is compared, so one that's added
 // to any of them is tested too.
 for (const label of ["Starts at B", "How to play", "Fields"]) {
   await withChromium(async (open) => {
