@@ -30,8 +30,8 @@ one has only been tried in Chromium.
 
 ## What the page must always do
 
-- No plot or button moves because words appear, change or go, however far the page is scrolled. So the
-  advice, the caption and the strip's heading each keep the room that their longest words take.
+- No plot or button moves because a field's words appear, change or go, however far the page is scrolled.
+  So the advice, the caption and the strip's heading each keep the room that their longest words take.
 - A pinch changes no mark, no noted start, and nothing that Undo or Redo would do. A second finger calls
   off the first one's stroke, and begins none. That holds even if it lands outside the field and the
   strip, since the browser zooms then too. It doesn't call off a mouse's stroke or a pen's.
@@ -156,7 +156,7 @@ These are only tested:
 - That two fingers mark nothing, and that they zoom and move about the page (`test/pinch.mjs`).
 - That a drag in the strip keeps to its furrow, whichever key is pressed.
 - That the report of a wrong mark is in view and covers nothing, at ten sizes of screen.
-- That every screen comes back after a real restart of Chromium's graphics (`test/graphics_restart.mjs`).
+- That every canvas comes back after a real restart of Chromium's graphics (`test/graphics_restart.mjs`).
 - How effort is measured, and the limit for each size.
 - All that the page does and draws: dragging and interrupted touches, double clicks, keys, undo,
   saving, two tabs, resizing, a phone held either way, the signs, the strip, the way that's drawn, its
@@ -176,4 +176,7 @@ catch that.
 The page uses Stet's look, icons, dialog, tooltips, shortcuts and extra/undo. It leaves out toasts,
 because a hint's explanation has to stay while it's studied, and tabs, because choosing a team redraws
 the one field and doesn't change panels. It leaves out extra/zoomable and extra/gestures, because they
-pan with one finger, which marks here, and because the browser's own zoom enlarges the whole page.
+pan with one finger, which marks here, and because the browser's own zoom enlarges the whole page. It
+leaves out widgets/floating, because a box beside the button that was pressed would cover other buttons.
+
+The scripts in `test` drive the built site in Chromium, with node, for what a page test can't do.
