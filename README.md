@@ -69,8 +69,9 @@ one has only been tried in Chromium.
   is more than twice as long as its field is wide, so a few don't turn at all.
 - A field that has sprouted takes no more marks until you undo or start over, even from a stroke that
   was under way when another tab solved it.
-- Undo lasts until you leave the field, reload, or change that field in another tab. After that,
-  "Start over" can't be taken back. An undo also calls off a drag, and no other key does.
+- Undo goes back 1,000 moves at most, and lasts until you leave the field, reload, or change that field
+  in another tab. After that, "Start over" can't be taken back. An undo also calls off a drag, and no
+  other key does.
 - A held key acts once, unless it moves the cursor, steps through the ways, undoes or redoes.
 - Open country offers the next field of each size, and any earlier one that you've begun again.
 - If the saved work can't be read, the page starts afresh without saying so. Its next save keeps the old

@@ -101,6 +101,10 @@ class Tab {
     await sleep(600);
   }
 
+  async clickQuickly(label, times) {
+    for (let count = 0; count < times; count++) await this.read(`${button(label)}.click()`);
+  }
+
   isDisabled(label) {
     return this.read(`${button(label)}.disabled`);
   }
