@@ -1,8 +1,8 @@
 import test_tabs { BrowserTab, css, open_tab }
-import ./playing {
-  caption, drag_over, drawn_field, drawn_rings, drawn_strip, open_field, point_at_plot, press_all,
-  selected_sign, solve_kitchen_plot,
-}
+import ./playing/gestures { drag_over, point_at_plot, press_all, solve_kitchen_plot }
+import ./playing/opening { open_field }
+import ./playing/pixels { drawn_field, drawn_rings, drawn_strip }
+import ./playing/reading { caption, selected_sign }
 
 with test_tabs
 

@@ -1,5 +1,6 @@
 import test_tabs { css, open_blank_tab, open_tab, wait }
-import ./playing { press_all, visit_field }
+import ./playing/gestures { press_all }
+import ./playing/opening { visit_field }
 
 with test_tabs
 

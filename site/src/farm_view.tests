@@ -1,7 +1,8 @@
 import test_tabs { BrowserTab, css, open_tab, wait }
-import ./playing {
-  drag_over, drawn_field, field_name, first_places, open_field, solve_kitchen_plot, visit_field,
-}
+import ./playing/gestures { drag_over, solve_kitchen_plot }
+import ./playing/opening { first_places, open_field, visit_field }
+import ./playing/pixels { drawn_field }
+import ./playing/reading { field_name }
 
 with test_tabs
 

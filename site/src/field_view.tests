@@ -1,15 +1,19 @@
 import json
 import test_tabs { css, open_tab, wait }
 import ./draw/geometry { Point }
-import ./playing {
-  drag_over, drawn_field, field_pixel, first_places, hex_at, open_field, point_at_plot,
-  selected_sign,
-}
+import ./playing/frames { field_pixel }
+import ./playing/gestures { drag_over, point_at_plot }
+import ./playing/opening { first_places, open_field }
+import ./playing/pixels { drawn_field, hex_at }
+import ./playing/reading { selected_sign }
 import ./rules/diary { Diary }
 import ./rules/helpers { map_of }
 import ./rules/work { Work }
 
 with test_tabs
+
+const muzzle_color = "#dd9f8f"
+const water_color = "#6fb1c4"
 
 test "a sign selects its furrow, and a click in the field keeps to the same team" {
   tab = open_tab("/")
@@ -48,7 +52,7 @@ test "an ox takes the place of the letter at the end that's been noted" {
   // End B is at the west of row 1, and the ox's muzzle reaches just into that plot.
   rows_with_an_ox = [0, 1, 2, 3].filter(row => {
     muzzle = field_pixel(tab, 0, row).toward(field_pixel(tab, -1, row), 0.364)
-    hex_at(tab, "#field", muzzle) == "#dd9f8f"
+    hex_at(tab, "#field", muzzle) == muzzle_color
   })
 
   expect rows_with_an_ox == [1]
@@ -87,7 +91,7 @@ test "a hollow with soil all around is a pond, and one that's open to the pastur
   tab = open_field(name)
   wait(50ms)
   middle = field_pixel(tab, column, row, within: Point(1.0, 1.0))
-  expect (hex_at(tab, "#scenery", middle) == "#6fb1c4") == is_pond
+  expect (hex_at(tab, "#scenery", middle) == water_color) == is_pond
 }
 
 test "the sign of a furrow behind a pond stands on its own side, in line with its passes" {

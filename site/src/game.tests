@@ -1,8 +1,8 @@
 import json
 import test_tabs { BrowserTab, css, open_tab }
-import ./playing {
-  drag_along_strip, drag_over, drawn_field, open_field, point_at_plot, solve_kitchen_plot,
-}
+import ./playing/gestures { drag_along_strip, drag_over, point_at_plot, solve_kitchen_plot }
+import ./playing/opening { open_field }
+import ./playing/pixels { drawn_field }
 
 with test_tabs
 

@@ -1,7 +1,8 @@
 import test_tabs { BrowserTab, css, open_tab }
-import ./playing {
-  caption, drawn_field, open_field, point_at_plot, press_all, selected_sign, solve_kitchen_plot,
-}
+import ./playing/gestures { point_at_plot, press_all, solve_kitchen_plot }
+import ./playing/opening { open_field }
+import ./playing/pixels { drawn_field }
+import ./playing/reading { caption, selected_sign }
 
 with test_tabs
 

@@ -1,5 +1,8 @@
 import test_tabs { BoundingBox, BrowserTab, css, open_tab, wait }
-import ./playing { drawn_field, field_pixel, open_phone, press_all, tap_spot, visit_field }
+import ./playing/frames { field_pixel }
+import ./playing/gestures { press_all, tap_spot }
+import ./playing/opening { open_phone, visit_field }
+import ./playing/pixels { drawn_field }
 
 with test_tabs
 

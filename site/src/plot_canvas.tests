@@ -1,9 +1,9 @@
 import test_tabs { BrowserTab, css, open_blank_tab, open_tab }
 import ./draw/geometry { Point }
-import ./playing {
-  drag_over, drawn_field, field_pixel, open_field, open_phone, point_at_plot, press_all,
-  strip_pixel,
-}
+import ./playing/frames { field_pixel, strip_pixel }
+import ./playing/gestures { drag_over, point_at_plot, press_all }
+import ./playing/opening { open_field, open_phone }
+import ./playing/pixels { drawn_field }
 
 with test_tabs
 

@@ -1,11 +1,73 @@
-import test_tabs { BrowserTab, css, open_tab }
-import ./playing {
-  caption, drag_along_strip, drag_over, drawn_field, drawn_rows, drawn_rulers, drawn_strip,
-  drawn_way, open_field, point_at_plot, press_all, show_five_one, solve_kitchen_plot, spoken_way,
-  visit_field,
+import test_tabs { BrowserTab, css, open_tab, wait }
+import ./draw/geometry { Point }
+import ./playing/frames { field_frame, shown_furrow, shown_puzzle, strip_frame }
+import ./playing/gestures {
+  drag_along_strip, drag_over, point_at_plot, press_all, solve_kitchen_plot,
 }
+import ./playing/opening { open_field, visit_field }
+import ./playing/pixels { drawn_field, drawn_rulers, drawn_strip, hex_at, ruler_levels }
+import ./playing/reading { caption }
 
 with test_tabs
+
+// Opens the Kitchen Plot, and shows the ways of its north–south 5 1.
+fn show_five_one() -> BrowserTab {
+  tab = open_tab("/")
+  tab.press("t")
+  tab.click("Show ways")
+  tab
+}
+
+// The way's plots, as a screen reader is told them.
+fn spoken_way(tab: BrowserTab) -> Text {
+  spoken = tab.texts(css(".ways [aria-live] .sr-only")).join("").replace("From A to B: ", "")
+  spoken.replace("sown", "#").replace("bare", "x").replace(", ", "")
+}
+
+// The way that's drawn along the selected furrow, which has to be the same in the strip and the
+// field. It's read from the edge of each bed, where a mark doesn't reach.
+fn drawn_way(tab: BrowserTab) -> Text {
+  wait(50ms)
+  (land, furrow) = (shown_puzzle(tab).land, shown_furrow(tab))
+  (strip, field) = (strip_frame(tab), field_frame(tab))
+  var picture = ""
+  for at, plot in furrow.plots {
+    has_bed = is_violet(tab, "#strip", strip.pixel(at, 0, within: Point(0.5, 0.16)))
+    edge = if furrow.team == :east_west { Point(0.5, 0.16) } else { Point(0.16, 0.5) }
+    (column, row) = (land.column(plot), land.row(plot))
+
+    // At a turn, a sown run covers one of the two sides.
+    expect has_bed == [edge, Point(1.0 - edge.x, 1.0 - edge.y)].any(side => {
+      is_violet(tab, "#field", field.pixel(column, row, within: side))
+    })
+
+    picture.add(if has_bed { "#" } else { "x" })
+  }
+
+  picture
+}
+
+// A's row and then B's, in a strip that's wide enough for its smallest lettering. An end that's
+// ruled out has no plots in its row.
+fn drawn_rows(tab: BrowserTab) -> List<Text> {
+  wait(50ms)
+  (length, frame) = (shown_furrow(tab).plots.size, strip_frame(tab))
+  ruler_levels.map(y => {
+    if hex_at(tab, "#strip", frame.pixel(0, 0, within: Point(0.2, y))) == "#000000" { return "" }
+    List
+      .filled_by(length, at => {
+        if is_violet(tab, "#strip", frame.pixel(at, 0, within: Point(0.2, y))) { return "#" }
+        if is_violet(tab, "#strip", frame.pixel(at, 0, within: Point(0.5, y))) { "x" } else { "." }
+      })
+      .join("")
+  })
+}
+
+// The other team's dotted path may tint it.
+fn is_violet(tab: BrowserTab, canvas: Str, pixel: Point) -> Bool {
+  color = tab.color_at(css(canvas), pixel.x, pixel.y)
+  color.a > 127 and color.b > color.g + 40 and color.r > color.g
+}
 
 // The caption, and the way that goes with it.
 fn shown(tab: BrowserTab) -> Text { "{caption(tab)}: {spoken_way(tab)}" }

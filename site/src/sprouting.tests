@@ -1,10 +1,13 @@
 import test_tabs { BrowserTab, css, open_tab, wait }
 import ./draw/geometry { Point }
-import ./playing { drag_over, drawn_field, field_pixel, hex_at, solve_kitchen_plot }
+import ./playing/frames { field_pixel }
+import ./playing/gestures { drag_over, solve_kitchen_plot }
+import ./playing/pixels { drawn_field, hex_at }
 
 with test_tabs
 
 const good_news = "Kitchen Plot has sprouted!"
+const heart_color = "#d7f0bb"
 
 // A plot counts as a cabbage once it has a pale heart. A seedling's leaves may miss its middle.
 fn drawn_cabbages(tab: BrowserTab) -> Text {
@@ -13,7 +16,7 @@ fn drawn_cabbages(tab: BrowserTab) -> Text {
       List
         .filled_by(4, column => {
           heart = field_pixel(tab, column, row, within: Point(0.49, 0.48))
-          if hex_at(tab, "#field", heart) == "#d7f0bb" { "@" } else { "." }
+          if hex_at(tab, "#field", heart) == heart_color { "@" } else { "." }
         })
         .join("")
     })

@@ -1,9 +1,10 @@
 import test_tabs { css, open_tab }
 import ./keys
-import ./playing {
-  drag_along_strip, drag_over, drawn_field, drawn_rulers, drawn_sprigs, drawn_strip, hex_at,
-  open_field, point_at_plot, point_in_strip, press_all, selected_sign, strip_pixel,
-}
+import ./playing/frames { strip_pixel }
+import ./playing/gestures { drag_along_strip, drag_over, point_at_plot, point_in_strip, press_all }
+import ./playing/opening { open_field }
+import ./playing/pixels { drawn_field, drawn_rulers, drawn_sprigs, drawn_strip }
+import ./playing/reading { selected_sign }
 
 with test_tabs
 
