@@ -1,4 +1,4 @@
-import test_tabs { BrowserTab, css, open_blank_tab, open_tab }
+import test_tabs { BrowserTab, css, open_tab }
 import ./draw/geometry { Point }
 import ./playing/frames { field_pixel, strip_pixel }
 import ./playing/gestures { drag_over, point_at_plot, press_all }
@@ -41,9 +41,7 @@ test "a drag that's let go outside the field ends there" {
 }
 
 test "a touch that's interrupted leaves no marks" {
-  tab = open_blank_tab()
-  tab.add_touch_screen()
-  tab.visit("/")
+  tab = open_phone(1280, 800)
   (from, to) = (field_pixel(tab, 0, 0), field_pixel(tab, 2, 0))
   tab.finger_down(css("#field"), from.x, from.y)
   tab.finger_move(css("#field"), to.x, to.y)

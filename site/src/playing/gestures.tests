@@ -47,3 +47,9 @@ pub fn solve_kitchen_plot(tab: BrowserTab) {
   drag_over(tab, [(1, 1), (3, 1), (3, 2)])
   drag_over(tab, [(2, 0)])
 }
+
+// Turns the wheel over the buttons, so it scrolls the controls if they can, and otherwise the page.
+pub fn scroll_down(tab: BrowserTab, pixels: F64) {
+  tab.scroll_by(css(".moves"), 0.0, pixels)
+  wait(700ms)
+}

@@ -26,10 +26,17 @@ pub fn open_field(name: Str) -> BrowserTab {
   tab
 }
 
+// A touch screen makes the buttons larger.
 pub fn open_phone(width: Int, height: Int) -> BrowserTab {
   tab = open_blank_tab()
   tab.add_touch_screen()
   tab.resize(width, height)
   tab.visit("/")
+  tab
+}
+
+pub fn open_screen(width: Int, height: Int, is_touched: Bool) -> BrowserTab {
+  tab = if is_touched { open_phone(width, height) } else { open_tab("/") }
+  tab.resize(width, height)
   tab
 }

@@ -1,102 +1,12 @@
-import test_tabs { BoundingBox, BrowserTab, css, open_tab, wait }
+// Where the report of a wrong mark is shown.
+import test_tabs { BoundingBox, BrowserTab, css, wait }
+import ./playing/boxes { is_in_place, is_on_screen, pressed_things }
 import ./playing/frames { field_pixel }
-import ./playing/gestures { press_all, tap_spot }
+import ./playing/gestures { press_all, scroll_down, tap_spot }
 import ./playing/opening { open_phone, visit_field }
 import ./playing/pixels { drawn_field }
 
 with test_tabs
-
-// Turns the wheel over the buttons, so it scrolls the controls if they can, and otherwise the page.
-fn scroll_down(tab: BrowserTab, pixels: F64) {
-  tab.scroll_by(css(".moves"), 0.0, pixels)
-  wait(700ms)
-}
-
-// A button shrinks about its middle while it's pressed, so that's what is compared.
-fn is_in_place(now: BoundingBox, before: BoundingBox) -> Bool {
-  (now.x - before.x + (now.width - before.width) / 2.0).abs() < 0.1
-    and (now.y - before.y + (now.height - before.height) / 2.0).abs() < 0.1
-}
-
-test "Undo stays under the finger in a page that's scrolled down" {
-  tab = open_phone(390, 844)
-  for label in ["Show ways", "Small hint", "Sow this way"] {
-    tap_spot(tab, tab.bounding_box(label))
-  }
-
-  scroll_down(tab, 234.0)
-  undo = tab.bounding_box("Undo")
-  for _ in 0..2 { tap_spot(tab, undo) }
-  expect drawn_field(tab) == ".... .... .... ...."
-  expect is_in_place(tab.bounding_box("Undo"), undo)
-}
-
-test "a nudge or a hint can be asked for twice from the foot of the page" {
-  set_time_limit(120s)
-  (width, height) = each((390, 844), (390, 664), (375, 667))
-  (label, marks) = each(
-    ("Nudge", ".... .... .... ...."),
-    ("Small hint", "#.#. .... .... ...."),
-    ("Hint", "#.#. #.#. #x.. ##.."),
-  )
-
-  tab = open_phone(width, height)
-  scroll_down(tab, 1000.0)
-  button = tab.bounding_box(label)
-  for _ in 0..2 {
-    tap_spot(tab, button)
-    expect is_in_place(tab.bounding_box(label), button)
-  }
-
-  expect drawn_field(tab) == marks
-}
-
-// All that can be pressed, but for a button that comes with the words.
-const pressed_things = "#field, #strip, button:not(.advice *)"
-
-// Presses each key in turn, and gives the first after which something had moved.
-fn first_to_move_anything(tab: BrowserTab, presses: Str) -> Text? {
-  before = tab.bounding_boxes(css(pressed_things))
-  for at, press in presses.words().list() {
-    tab.press(press)
-    wait(50ms)
-    for index, box in tab.bounding_boxes(css(pressed_things)) {
-      if not is_in_place(box, before[index]) { return "key {at + 1}, {press}" }
-    }
-  }
-
-  none
-}
-
-test "no plot or button moves when words change, in any layout that's scrolled to its end" {
-  set_time_limit(180s)
-  (width, height, is_touched) = each(
-    (320, 568, true),
-    (390, 844, true),
-    (600, 700, true),
-    (640, 360, true),
-    (844, 390, true),
-    (890, 700, false),
-    (1280, 560, false),
-  )
-
-  tab = if is_touched { open_phone(width, height) } else { open_tab("/") }
-  tab.resize(width, height)
-  tab.set_frame_rate(20)
-  for _ in 0..2 { scroll_down(tab, 2000.0) }
-
-  // Each kind of advice and of caption comes and goes, for both teams, and then the field sprouts.
-  undo = "ctrl+z"
-  expect first_to_move_anything(tab, "n t w s . s b h {undo} {undo} x h {undo} {undo} m") is none
-  expect first_to_move_anything(tab, "h h h h h h h h h") is none
-  expect tab.is_visible("Kitchen Plot has sprouted!")
-  expect first_to_move_anything(tab, undo) is none
-
-  // The cursor crosses furrows with longer descriptions, and thousands of ways.
-  visit_field(tab, "World's End")
-  for _ in 0..2 { scroll_down(tab, 2000.0) }
-  expect first_to_move_anything(tab, "w {"down ".repeat(7)} t {"right ".repeat(7)} h") is none
-}
 
 const rub_out = "Rub out wrong marks"
 
@@ -111,8 +21,7 @@ fn scroll_to_reach(tab: BrowserTab, label: Str, height: Int) {
 fn expect_report_in_view(tab: BrowserTab, width: Int, height: Int) {
   for target in [css(".mistake p"), rub_out] {
     box = tab.bounding_box(target)
-    expect box.x >= 0.0 and box.x + box.width <= F64(width)
-    expect box.y >= 0.0 and box.y + box.height <= F64(height)
+    expect is_on_screen(box, width, height)
 
     // Pointing fails if something else is there, and scrolls if it has to.
     for y in [1.0, box.height - 1.0] { tab.point_at(target, box.width / 2.0, y) }
