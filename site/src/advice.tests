@@ -6,6 +6,8 @@ import ./playing/reading { caption, selected_sign }
 
 with test_tabs
 
+fn said(tab: BrowserTab) -> Text { tab.texts(css(".advice p")).join("") }
+
 test "a hint marks what both directions agree on, whichever start the player has noted" {
   tab = open_tab("/")
   tab.click(each("Sow", "Starts at A", "Starts at B"))
@@ -109,17 +111,23 @@ test "a nudge breaks a tie by end A, counts a symmetric list's ways once, and ig
   }
 }
 
-test "while a mark is wrong, a nudge does what a hint does" {
-  screens = ["n", "h"].map(press => {
+test "while a mark is wrong, a nudge and a small hint do what a hint does" {
+  (is_cross, field) = each((true, "x... .... .... ...."), (false, "#... .... .... ...#"))
+  screens = ["h", "n", "m"].map(press => {
     tab = open_tab("/", browser: press)
-    drag_over(tab, [(3, 3)])
-    drag_over(tab, [(0, 0)])
+    if is_cross {
+      press_all(tab, "t x")
+    } else {
+      for plot in [(3, 3), (0, 0)] { drag_over(tab, [plot]) }
+    }
+
     tab.press(press)
-    expect tab.is_visible("Rub out wrong marks")
+    expect drawn_field(tab) == field
+    expect said(tab).starts_with("There’s a wrong mark") and tab.is_visible("Rub out wrong marks")
     tab.screen()
   })
 
-  expect screens[0] == screens[1]
+  expect screens[1] == screens[0] and screens[2] == screens[0]
 }
 
 test "there's no nudge in a field that has sprouted, though its bare plots are still blank" {
@@ -130,8 +138,6 @@ test "there's no nudge in a field that has sprouted, though its bare plots are s
   tab.press("n")
   expect tab.is_disabled("Nudge") and tab.screen() == before
 }
-
-fn said(tab: BrowserTab) -> Text { tab.texts(css(".advice p")).join("") }
 
 test "a small hint marks and rings one plot, and goes on to the nudge's furrow when it runs out" {
   tab = open_tab("/")
@@ -190,18 +196,6 @@ test "in the nudge's furrow, a small hint goes by that furrow's note" {
   tab = open_tab("/")
   press_all(tab, "b t m m m")
   expect selected_sign(tab) == "4 1 1" and drawn_strip(tab) == ".......#"
-}
-
-test "while a mark is wrong, a small hint does what a hint does" {
-  screens = ["m", "h"].map(press => {
-    tab = open_tab("/", browser: press)
-    press_all(tab, "t x {press}")
-    expect drawn_field(tab) == "x... .... .... ...."
-    expect said(tab).starts_with("There’s a wrong mark") and tab.is_visible("Rub out wrong marks")
-    tab.screen()
-  })
-
-  expect screens[0] == screens[1]
 }
 
 test "a small hint begins at the noted start of a symmetric list too, and is saved" {

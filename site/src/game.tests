@@ -113,6 +113,7 @@ table Move       | leaves: Str {
   sow_key        | ".... ...."
   cross_key      | "x... ...."
   note_start     | "#... ...."
+  small_hint     | "#.#. ...."
   hint           | "#.#. #.#."
   sow_way        | "#### #x#x"
   rub_out        | "#... ...."
@@ -141,6 +142,7 @@ fn Move.make(self, tab: BrowserTab) {
     :sow_key => tab.press("s")
     :cross_key => tab.press("x")
     :note_start => tab.press("a")
+    :small_hint => tab.press("m")
     :hint => tab.press("h")
     :sow_way => tab.press("p")
     :rub_out => tab.press_in("Rub out wrong marks", "enter")

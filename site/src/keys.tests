@@ -73,9 +73,19 @@ test "holding M marks one plot" {
 test "a held key acts once, unless it steps through the field or the history" {
   tab = open_field("Cross Close")
   for command in commands {
-    if command.id is :move(_) | :along(_) | :undo | :redo { continue }
-    if command.id is :nudge | :show_ways | :step_way(_) | :sow_way { continue }  // See below.
-    expect not repeats(tab, command.keys)
+    match command.id {
+      :mark(_) | :other_team | :note_start(_) | :small_hint | :hint | :show_ways => {
+        expect not repeats(tab, command.keys)
+      }
+      // These repeat, and are held after this loop, in an order that leaves each something to do.
+      :move(_) | :along(_) | :undo | :redo => {}
+      // The brackets repeat too, but need a furrow with several ways, as in "a held W switches
+      // once".
+      :step_way(_) => {}
+      // A second N or P would show nothing new, even if it acted. So "a held N" and "a held P"
+      // change the furrow before the key repeats.
+      :nudge | :sow_way => {}
+    }
   }
 
   for press in ["down", "left", "right", "up", ".", ","] { expect repeats(tab, press) }
