@@ -1,12 +1,24 @@
 import test_tabs { BrowserTab, css, open_tab }
 import ./playing/gestures { drag_over, point_at_plot, press_all, solve_kitchen_plot }
-import ./playing/opening { open_field }
+import ./playing/opening { open_field, visit_field }
 import ./playing/pixels { drawn_field, drawn_rings, drawn_strip }
 import ./playing/reading { caption, selected_sign }
 
 with test_tabs
 
 fn said(tab: BrowserTab) -> Text { tab.texts(css(".advice p")).join("") }
+
+const first_hint_words =
+  "The list 4 1 1 fits 1 way from A and 1 way from B. Both agree on the 4 ringed plots."
+
+// This is the hint that H gives in a blank Kitchen Plot.
+fn shows_first_hint(tab: BrowserTab) -> Bool {
+  said(tab) == first_hint_words and drawn_rings(tab) == [(0, 0), (2, 0), (0, 1), (2, 1)]
+}
+
+fn shows_introduction(tab: BrowserTab) -> Bool {
+  tab.is_visible(css(".introduction")) and said(tab) == "" and drawn_rings(tab) == []
+}
 
 test "a hint marks what both directions agree on, whichever start the player has noted" {
   tab = open_tab("/")
@@ -15,8 +27,7 @@ test "a hint marks what both directions agree on, whichever start the player has
 
   // From A the furrow is ####.#.#, and from B it's #.#.####.
   expect drawn_field(tab) == "#.#. #.#. .... ...."
-  expect tab.texts(css(".advice"))
-    == ["The list 4 1 1 fits 1 way from A and 1 way from B. Both agree on the 4 ringed plots."]
+  expect tab.texts(css(".advice")) == [first_hint_words]
 }
 
 test "a hint rings only the plots that it filled in, until the next move" {
@@ -28,6 +39,43 @@ test "a hint rings only the plots that it filled in, until the next move" {
   expect drawn_field(tab) == "#... .... .... ...."
   expect drawn_rings(tab) == []
   expect tab.count(css(".advice")) == 0
+}
+
+test "a hint's words and rings go with an undo, and come back with a redo" {
+  tab = open_tab("/")
+  press_all(tab, "h ctrl+z")
+  expect shows_introduction(tab)
+  tab.press("ctrl+shift+z")
+  expect shows_first_hint(tab) and not tab.is_visible(css(".introduction"))
+}
+
+test "a hint's words and rings outlast a noted start and a change of team, but not a mark" {
+  tab = open_tab("/")
+  press_all(tab, "h b t")
+  expect shows_first_hint(tab)
+  press_all(tab, "right s")
+  expect drawn_field(tab) == "###. #.#. .... ...." and shows_introduction(tab)
+}
+
+test "a hint's words and rings wait in their field, until advice is given in another" {
+  tab = open_tab("/")
+  tab.press("h")
+  visit_field(tab, "Goose Acre")
+  expect shows_introduction(tab)
+  visit_field(tab, "Kitchen Plot, half done")
+  expect shows_first_hint(tab)
+  visit_field(tab, "Goose Acre")
+  tab.press("n")
+  visit_field(tab, "Kitchen Plot, half done")
+  expect shows_introduction(tab)
+}
+
+test "a hint counts a symmetric list's ways once, whichever start is noted" {
+  tab = open_field("The Horseshoe")
+  press_all(tab, "n b h")
+  expect drawn_strip(tab) == ".##..#..#..##."
+  expect said(tab)
+    == "The list 3 2 2 3 reads the same from both ends, and fits 5 ways. They all agree on the 6 ringed plots."
 }
 
 test "after a mistake, a hint names the furrow and marks nothing" {
@@ -75,6 +123,17 @@ test "a wrong cross is a mistake too, and rubbing out takes every wrong mark but
   expect drawn_field(tab) == "~.xx. ~.... ..... ..... ###~~"
   tab.click("Rub out wrong marks")
   expect drawn_field(tab) == "~.x.. ~.... ..... ..... #.#~~"
+}
+
+test "rubbing out is one move, and undoing it brings the report back" {
+  tab = open_tab("/")
+  press_all(tab, "x right s right s n")
+  report = "There’s a wrong mark in the furrow listed 4 1 1. Find it before you go on."
+  expect drawn_field(tab) == "x##. .... .... ...." and said(tab) == report
+  tab.click("Rub out wrong marks")
+  expect drawn_field(tab) == "..#. .... .... ...." and shows_introduction(tab)
+  tab.click("Undo")
+  expect drawn_field(tab) == "x##. .... .... ...." and said(tab) == report
 }
 
 test "a nudge selects the easiest furrow and marks nothing, and a hint then fills what it said" {

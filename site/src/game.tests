@@ -106,6 +106,17 @@ test "a tab that missed another's save doesn't erase it with its next click" {
   expect drawn_field(tab) == "#.#. .... .... ###."
 }
 
+test "a small hint keeps the marks and the note that its tab hadn't heard of" {
+  tab = open_tab("/")
+  tab.press("s")
+  miss_another_tabs_work(tab)
+  tab.press("m")
+  tab.reload()
+  expect drawn_field(tab) == "#.#. .... .... ###."
+  tab.click("East–west furrow: 4 1, open")
+  expect tab.texts(css(".start[aria-pressed=true]")) == ["Starts at B"]
+}
+
 // Each way to change a field's work, and the first furrow's marks after it.
 table Move       | leaves: Str {
   click          | "#.#. ...."

@@ -1,5 +1,5 @@
 // Where the report of a wrong mark is shown.
-import test_tabs { BoundingBox, BrowserTab, css, wait }
+import test_tabs { BoundingBox, BrowserTab, css, open_tab, wait }
 import ./playing/boxes { is_in_place, is_on_screen, pressed_things }
 import ./playing/frames { field_pixel }
 import ./playing/gestures { press_all, scroll_down, tap_spot }
@@ -32,6 +32,23 @@ fn expect_report_in_view(tab: BrowserTab, width: Int, height: Int) {
 fn covered_by_report(tab: BrowserTab) -> List<BoundingBox> {
   parts = tab.bounding_boxes(css(".mistake, .mistake button"))
   tab.bounding_boxes(css(pressed_things)).filter(box => parts.any(part => part.overlaps(box)))
+}
+
+test "the report leaves the side panel for a small screen, and hides the strip's heading there" {
+  tab = open_tab("/")
+  press_all(tab, "x h")
+  (panel, wide) = (tab.bounding_box(css(".controls")), tab.bounding_box(css(".mistake")))
+  expect panel.x < wide.x and wide.x + wide.width < panel.x + panel.width
+  expect panel.y < wide.y and wide.y + wide.height < panel.y + panel.height
+  expect tab.is_visible("8 plots, 1 turn")
+
+  tab.resize(390, 844)
+  (field, words) = (tab.bounding_box(css("#field")), tab.bounding_box(css(".mistake p")))
+  expect field.y + field.height <= words.y
+  expect words.y + words.height <= tab.bounding_box(css(".strip header")).y
+  expect not tab.is_visible("8 plots, 1 turn")
+  tab.click(rub_out)
+  expect tab.is_visible("8 plots, 1 turn")
 }
 
 test "on a short screen, the report of a wrong mark is in view, and so is its button" {
