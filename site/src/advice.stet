@@ -5,6 +5,7 @@ import ./rules/hints { hint, wrong_plots }
 import ./rules/nudges { nudge }
 import ./rules/placements { Mark }
 import ./rules/small_hints { small_hint }
+import ./rules/ways { count_ways }
 import ./selection
 import ./words { explain_hint, explain_mistake, explain_nudge, explain_small_hint }
 
@@ -30,7 +31,8 @@ pub fn give_hint() {
       selection.select(index)
       game.set_marks(after)
       filled = selection.furrow.plots.filter(plot => before[plot] != after[plot])
-      @latest = Advice { text: explain_hint(selection.furrow, before, filled.size), ringed: filled }
+      counts = count_ways(selection.furrow.list, selection.furrow.straighten(before))
+      @latest = Advice { text: explain_hint(selection.furrow, counts, filled.size), ringed: filled }
     }
   }
 

@@ -2,11 +2,11 @@
 import ./rules/furrows { Furrow }
 import ./rules/land { Land }
 import ./rules/nudges { Nudge }
-import ./rules/placements { Mark, placements }
+import ./rules/placements { Mark }
 import ./rules/plowing { Team }
-import ./rules/runs { End }
+import ./rules/runs { End, is_symmetric }
 import ./rules/small_hints { SmallHint }
-import ./rules/ways { Way }
+import ./rules/ways { Way, WayCounts }
 
 pub table team_name(team: Team) -> Str {
   :east_west   => "East–west"
@@ -34,26 +34,23 @@ pub fn describe_furrow(plots: Int, turns: Int) -> Text {
 // No furrow has more than 20 plots.
 pub const longest_furrow_description = describe_furrow(20, 0)
 
-// The marks are the whole field's, from before the hint filled in `filled` plots.
-pub fn explain_hint(furrow: Furrow, marks: [Mark], filled: Int) -> Text {
-  found = placements(furrow.list, furrow.straighten(marks))
-  (from_a, from_b) = (Int(found.from_a.size), Int(found.from_b.size))
-  is_symmetric = furrow.list == furrow.list.reversed()
-  fit = match (from_a, from_b) {
-    _ if is_symmetric => "reads the same from both ends, and fits {ways(from_a)}"
-    (_, 0) => "can’t start at B any more, and fits {ways(from_a)} from A"
-    (0, _) => "can’t start at A any more, and fits {ways(from_b)} from B"
-    else => "fits {ways(from_a)} from A and {ways(from_b)} from B"
+// The ways are counted from before the hint filled in `filled` plots.
+pub fn explain_hint(furrow: Furrow, counts: WayCounts, filled: Int) -> Text {
+  fit = match (counts.from_a, counts.from_b) {
+    _ if is_symmetric(furrow.list) =>
+      "reads the same from both ends, and fits {ways(counts.in_all)}"
+    (from_a, 0) => "can’t start at B any more, and fits {ways(from_a)} from A"
+    (0, from_b) => "can’t start at A any more, and fits {ways(from_b)} from B"
+    (from_a, from_b) => "fits {ways(from_a)} from A and {ways(from_b)} from B"
   }
 
   plots = if filled == 1 { "the ringed plot" } else { "the {filled} ringed plots" }
-  verdict = agreement(if is_symmetric { from_a } else { from_a + from_b })
-  "The list {unbroken(furrow.list)} {fit}. {verdict} {plots}."
+  "The list {unbroken(furrow.list)} {fit}. {agreement(counts.in_all)} {plots}."
 }
 
 pub fn explain_small_hint(furrow: Furrow, given: SmallHint) -> Text {
-  is_symmetric = furrow.list == furrow.list.reversed()
-  from = if given.start is some(end) and not is_symmetric { " from {end.letter}" } else { "" }
+  start = if is_symmetric(furrow.list) { none } else { given.start }
+  from = if start is some(end) { " from {end.letter}" } else { "" }
   verdict = "The ringed plot is {given.marks[given.plot].name} in {each_of(given.ways)}."
   "The list {unbroken(furrow.list)} fits {ways(given.ways)}{from}. {verdict}"
 }

@@ -1,7 +1,9 @@
 import ./rules/helpers { marks }
+import ./rules/ways { count_ways }
 
 fn explained(list: [Int], picture: Str, filled: Int) -> Text {
-  explain_hint(Furrow { team: :east_west, plots: [0, 1, 2, 3, 4], list }, marks(picture), filled)
+  furrow = Furrow { team: :east_west, plots: [0, 1, 2, 3, 4], list }
+  explain_hint(furrow, count_ways(list, marks(picture)), filled)
 }
 
 expect explained([3], ".....", 1)
@@ -17,7 +19,7 @@ test "a list can't break across lines in any advice" {
   furrow = Furrow { team: :east_west, plots: [0, 1, 2, 3, 4, 5], list: [2, 1, 1] }
   small = SmallHint { furrow: 0, start: none, ways: 2, plot: 0, marks: marks("#.....") }
   for said in [
-    explain_hint(furrow, marks("......"), 2),
+    explain_hint(furrow, count_ways(furrow.list, marks("......")), 2),
     explain_nudge(furrow, Nudge { furrow: 0, ways: 2, plots: 2 }),
     explain_small_hint(furrow, small),
     explain_mistake(furrow),

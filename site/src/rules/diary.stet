@@ -75,19 +75,18 @@ fn Diary.record(edit self, place: Place, puzzle: Puzzle, work: Work) {
   claim @half_done.has(place.title()) == (work != Work(puzzle) and not puzzle.is_solved(work.marks))
   claim only_differ_in(place, self, old self)
 
-  (title, is_solved) = (place.title(), puzzle.is_solved(work.marks))
+  title = place.title()
   @works[title] = work
-  if is_solved and not @has_sprouted(place) { @sprouted.push(title) }
+  if puzzle.is_solved(work.marks) and not @has_sprouted(place) { @sprouted.push(title) }
   @half_done.retain(other => other != title)
-  if not is_solved and work != Work(puzzle) { @half_done.push(title) }
+  if work.is_half_done(puzzle) { @half_done.push(title) }
 }
 
 pub fn Diary.has_sprouted(self, place: Place) -> Bool { @sprouted.has(place.title()) }
 
 // This goes by the work itself, since an older diary has no `half_done`.
 pub fn Diary.is_half_done(self, place: Place, puzzle: Puzzle) -> Bool {
-  work = @work_in(place, puzzle)
-  work != Work(puzzle) and not puzzle.is_solved(work.marks)
+  @work_in(place, puzzle).is_half_done(puzzle)
 }
 
 pub fn Diary.next_in_country(self, acreage: Acreage) -> Place {

@@ -6,6 +6,7 @@ import ./land { Land }
 import ./placements { Mark, placements }
 import ./plowing { longest_route }
 import ./puzzle { Puzzle, survey }
+import ./runs { is_symmetric }
 
 pub table Acreage | title: Str | side: Int | most_effort: Int {
   croft           | "Croft"    | 6         | 24
@@ -99,7 +100,7 @@ fn scatter(land: Land, edit dice: Rng) -> List<Bool> {
 fn has_good_lists(furrows: [Furrow]) -> Bool {
   lists = furrows.map(furrow => furrow.list)
   lists.all(list => 1 <= list.size <= longest_list)
-    and 4 * lists.count(list => list == list.reversed()) <= lists.size
+    and 4 * lists.count(list => is_symmetric(list)) <= lists.size
 }
 
 // How hard a field is for a person: the most placements that they'd have to compare at once, if

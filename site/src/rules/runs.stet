@@ -53,6 +53,9 @@ pub fn reading(list: [Int], start: End) -> List<Int> {
   if start == :a { list } else { list.reversed() }
 }
 
+// Such a list reads the same from both ends, so it has no direction to deduce.
+pub fn is_symmetric(list: [Int]) -> Bool { list == list.reversed() }
+
 pub fn matches_from(line: [Bool], list: [Int], start: End) -> Bool {
   run_lengths(line) == reading(list, start)
 }

@@ -1,7 +1,7 @@
 // A furrow's placements as the player steps through them. Nothing here is given the answer.
 import ./furrows { Furrow }
 import ./placements { Mark, Placements, common_mark, fits, is_placement, placements }
-import ./runs { End, stretches }
+import ./runs { End, is_symmetric, stretches }
 
 // The line runs from A to B. It has no start if its list reads the same from either end.
 pub data Way { line: List<Bool>, start: End? }
@@ -49,11 +49,20 @@ pub fn all_ways(list: [Int], marks: [Mark]) -> List<Way> {
   // The search works back from B, so that end's placements are in order already.
   Placements { from_a, from_b } = take placements(list, marks)
   nearest_a_first = from_a.sorted().reversed()
-  if list == list.reversed() {
+  if is_symmetric(list) {
     return nearest_a_first.map(line => Way { line, start: none })
   }
 
   nearest_a_first.map(line => Way { line, start: :a }) + from_b.map(line => Way { line, start: :b })
+}
+
+// A symmetric list has the same ways from both ends, and `in_all` counts each of them once.
+pub data WayCounts { from_a: Int, from_b: Int, in_all: Int }
+
+pub fn count_ways(list: [Int], marks: [Mark]) -> WayCounts {
+  found = placements(list, marks)
+  (from_a, from_b) = (Int(found.from_a.size), Int(found.from_b.size))
+  WayCounts { from_a, from_b, in_all: if is_symmetric(list) { from_a } else { from_a + from_b } }
 }
 
 // The ways that are left if the oxen set out from the noted end.

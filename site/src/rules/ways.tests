@@ -55,7 +55,7 @@ fn slow_ways(list: [Int], known: [Mark], noted: End?) -> List<Way> {
 
 type ShortFurrow = List<(Bool, Mark)> where it.size <= 9
 
-test "the ways and their order are those that trying everything gives" (
+test "the ways, their order and their counts are those that trying everything gives" (
   furrow: ShortFurrow,
   noted: End?,
 ) {
@@ -65,5 +65,10 @@ test "the ways and their order are those that trying everything gives" (
   right = furrow.map(((is_sown, mark)) => if mark.allows(is_sown) { mark } else { :blank })
   for known in [furrow.map(plot => plot.1), right, furrow.map(_ => Mark.blank)] {
     expect narrowed(all_ways(list, known), noted) == slow_ways(list, known, noted)
+    expect count_ways(list, known) == WayCounts {
+      from_a: slow_ways(list, known, :a).size,
+      from_b: slow_ways(list, known, :b).size,
+      in_all: slow_ways(list, known, none).size,
+    }
   }
 }

@@ -30,6 +30,10 @@ pub fn Work.suits(self, puzzle: Puzzle) -> Bool {
   true
 }
 
+pub fn Work.is_half_done(self, puzzle: Puzzle) -> Bool {
+  self != Work(puzzle) and not puzzle.is_solved(@marks)
+}
+
 pub fn Work.toggle_start(edit self, furrow: Int, end: End) {
   @starts[furrow] = if @starts[furrow] == end { none } else { end }
 }
