@@ -11,7 +11,7 @@ import ./showing
 import ./sprouting
 import ./ways_view { WaysView }
 import ./words {
-  describe_furrow, describe_row, longest_furrow_description, spell_marks, strip_heading,
+  describe_furrow, describe_row, longest_furrow_description, longest_strip_heading, spell_marks, strip_heading,
 }
 
 var pixels = Pixels {}
@@ -61,7 +61,7 @@ pub view StripView() {
     <header>
       <StartButton end={:a}/>
       <hgroup>
-        <h3 class="keeps-room" data-longest={strip_heading(:north_south)}>
+        <h3 class="keeps-room" data-longest={longest_strip_heading}>
           <span>{strip_heading(selection.team)}</span>
         </h3>
         <p class="keeps-room" data-longest={longest_furrow_description}>

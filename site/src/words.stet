@@ -26,12 +26,16 @@ pub fn describe_plot(land: Land, plot: Int, marks: [Mark]) -> Text {
 
 pub fn strip_heading(team: Team) -> Text { "{team_name(team)} furrow, straightened" }
 
+// North–south is the longer of the teams' names.
+pub const longest_strip_heading = strip_heading(:north_south)
+
 pub fn describe_furrow(plots: Int, turns: Int) -> Text {
   winding = if turns == 0 { "no turns" } else { turns.with_noun("turn", "turns") }
   "{plots.with_noun("plot", "plots")}, {winding}"
 }
 
-// No furrow has more than 20 plots.
+// No furrow has more than 20 plots, which is twice the widest field's width. It turns twice at
+// most, so "no turns" is the longest that can be said of its turns.
 pub const longest_furrow_description = describe_furrow(20, 0)
 
 // The ways are counted from before the hint filled in `filled` plots.
@@ -84,15 +88,19 @@ pub fn describe_way(way: Way, position: Int, count: Int) -> Text {
   "Way {(position + 1).with_commas()} of {count.with_commas()}, from {start}"
 }
 
-// No furrow is long enough to have 10,000 ways from one end.
-pub const longest_caption = "No way from A, but 9,999 are left from B"
-
 // No way is shown, so any that fit the marks are from the end that isn't noted.
 pub fn explain_no_way(fitting: [Way]) -> Text {
   other = fitting.first()?.start else return "No way fits these marks"
-  noted = if other == :a { End.b } else { End.a }
-  "No way from {noted.letter}, but {fitting.size.with_noun("is", "are")} left from {other.letter}"
+  only_left_from(other, fitting.size)
 }
+
+fn only_left_from(end: End, count: Int) -> Text {
+  noted = if end == :a { End.b } else { End.a }
+  "No way from {noted.letter}, but {count.with_noun("is", "are")} left from {end.letter}"
+}
+
+// That sentence is the longest caption, and no furrow has as many as 10,000 ways from one end.
+pub const longest_caption = only_left_from(:b, 9999)
 
 pub fn describe_row(end: End, agreed: List<Mark>?) -> Text {
   row = agreed else return "{end.letter} is ruled out"

@@ -1,3 +1,5 @@
+import ./rules/farm { Place, fields }
+import ./rules/generator { Acreage }
 import ./rules/helpers { marks }
 import ./rules/ways { count_ways }
 
@@ -30,3 +32,21 @@ test "a list can't break across lines in any advice" {
 
 expect describe_furrow(1, 0) == "1 plot, no turns"
 expect explain_no_way([Way { line: [true], start: :b }]) == "No way from A, but 1 is left from B"
+
+test "no heading, description or caption has more letters than the one that keeps its room" {
+  expect Team.all.all(
+    team => strip_heading(team).char_count() <= longest_strip_heading.char_count()
+  )
+
+  widths = List.filled_by(fields.size, index => Int(Place.farm(index).puzzle().land.width))
+    + Acreage.all.map(acreage => acreage.side)
+  for width in widths {
+    for turns in 0..=2 {
+      expect describe_furrow(2 * width, turns).char_count()
+        <= longest_furrow_description.char_count()
+    }
+  }
+
+  expect describe_way(Way { line: [], start: none }, 9998, 9999).char_count()
+    <= longest_caption.char_count()
+}
