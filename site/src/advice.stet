@@ -1,7 +1,7 @@
 // Giving a hint or a nudge, and remembering what there is to say about it.
 import ./game
 import ./rules/farm { Place }
-import ./rules/hints { hint, wrong_plots }
+import ./rules/hints { furrow_with_wrong_mark, hint, wrong_plots }
 import ./rules/nudges { nudge }
 import ./rules/placements { Mark }
 import ./rules/small_hints { small_hint }
@@ -9,62 +9,65 @@ import ./rules/ways { count_ways }
 import ./selection
 import ./words { explain_hint, explain_mistake, explain_nudge, explain_small_hint }
 
+pub type Help = nudge | small_hint | hint
 pub data Advice { text: Text, ringed: List<Int> = [], is_about_mistake: Bool = false }
 
-var latest: Advice? = none
-var advised_on: (Place, List<Mark>)? = none
-
 // Advice only holds for the field and the marks that it left behind.
-pub live current = if @advised_on == some((game.place, game.work.marks)) { @latest } else { none }
-pub live ringed: List<Int> = @current?.ringed else []
+data Given { advice: Advice, place: Place, marks: List<Mark> }
 
-pub fn give_hint() {
-  if game.is_solved { return }
-  before = game.work.marks
-  found = hint(game.puzzle, before, selection.selected) else return
-  match found {
-    :wrong_mark(index) => {
-      selection.select(index)
-      @latest = Advice { text: explain_mistake(selection.furrow), is_about_mistake: true }
-    }
-    :forced(index, after) => {
-      selection.select(index)
-      game.set_marks(after)
-      filled = selection.furrow.plots.filter(plot => before[plot] != after[plot])
-      counts = count_ways(selection.furrow.list, selection.furrow.straighten(before))
-      @latest = Advice { text: explain_hint(selection.furrow, counts, filled.size), ringed: filled }
-    }
-  }
+var latest: Given? = none
 
-  @advised_on = (game.place, game.work.marks)
+pub live current: Advice? = match @latest {
+  some(given) if given.place == game.place and given.marks == game.work.marks => given.advice
+  else => none
 }
 
-pub fn give_small_hint() {
+pub live ringed: List<Int> = @current?.ringed else []
+
+// While a mark is wrong, every kind of help reports that, and marks nothing.
+pub fn ask_for(help: Help) {
   if game.is_solved { return }
-  if not wrong_plots(game.puzzle, game.work.marks).is_empty() {
-    give_hint()  // It reports the mistake, and marks nothing.
-    return
+  advice = if furrow_with_wrong_mark(game.puzzle, game.work.marks) is some(index) {
+    report_mistake(index)
+  } else {
+    match help {
+      :nudge => give_nudge()
+      :small_hint => give_small_hint()
+      :hint => give_hint()
+    }
   }
 
+  @latest = Given { advice, place: game.place, marks: game.work.marks }
+}
+
+fn report_mistake(index: Int) -> Advice {
+  selection.select(index)
+  Advice { text: explain_mistake(selection.furrow), is_about_mistake: true }
+}
+
+fn give_nudge() -> Advice {
+  given = nudge(game.puzzle, game.work.marks) else panic("an unsolved field has a nudge")
+  selection.select(given.furrow)
+  Advice { text: explain_nudge(selection.furrow, given) }
+}
+
+fn give_small_hint() -> Advice {
   given = small_hint(game.puzzle, game.work, selection.selected)
     else panic("an unsolved field has a small hint")
   selection.select(given.furrow)
   game.set_marks(given.marks)
-  @latest = Advice { text: explain_small_hint(selection.furrow, given), ringed: [given.plot] }
-  @advised_on = (game.place, game.work.marks)
+  Advice { text: explain_small_hint(selection.furrow, given), ringed: [given.plot] }
 }
 
-pub fn give_nudge() {
-  if game.is_solved { return }
-  if not wrong_plots(game.puzzle, game.work.marks).is_empty() {
-    give_hint()  // It reports the mistake, and marks nothing.
-    return
-  }
-
-  found = nudge(game.puzzle, game.work.marks) else panic("an unsolved field has a nudge")
-  selection.select(found.furrow)
-  @latest = Advice { text: explain_nudge(selection.furrow, found) }
-  @advised_on = (game.place, game.work.marks)
+fn give_hint() -> Advice {
+  before = game.work.marks
+  some(:forced(index, after)) =
+    hint(game.puzzle, before, selection.selected) else panic("an unsolved field has a hint")
+  selection.select(index)
+  game.set_marks(after)
+  filled = selection.furrow.plots.filter(plot => before[plot] != after[plot])
+  counts = count_ways(selection.furrow.list, selection.furrow.straighten(before))
+  Advice { text: explain_hint(selection.furrow, counts, filled.size), ringed: filled }
 }
 
 pub fn rub_out_mistakes() {

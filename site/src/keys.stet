@@ -68,9 +68,9 @@ fn perform(chosen: Action) {
     :mark(mark) => game.toggle_mark(selection.cursor, mark)
     :other_team => selection.choose_team(selection.team.other())
     :note_start(end) => game.toggle_start(selection.selected, end)
-    :nudge => advice.give_nudge()
-    :small_hint => advice.give_small_hint()
-    :hint => advice.give_hint()
+    :nudge => advice.ask_for(:nudge)
+    :small_hint => advice.ask_for(:small_hint)
+    :hint => advice.ask_for(:hint)
     :show_ways => showing.toggle()
     :step_way(distance) => showing.step(distance)
     :sow_way => showing.sow_way()

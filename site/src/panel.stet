@@ -55,13 +55,13 @@ view Teams() {
 view Moves() {
   <div class="moves">
     <div class="asking">
-      <button class="nudge" disabled={game.is_solved} on.click={advice.give_nudge()}>
+      <button class="nudge" disabled={game.is_solved} on.click={advice.ask_for(:nudge)}>
         <Icon name={icons.pointer}/>"Nudge"
       </button>
-      <button class="small-hint" disabled={game.is_solved} on.click={advice.give_small_hint()}>
+      <button class="small-hint" disabled={game.is_solved} on.click={advice.ask_for(:small_hint)}>
         <Icon name={icons.sparkle}/>"Small hint"
       </button>
-      <button class="hint" disabled={game.is_solved} on.click={advice.give_hint()}>
+      <button class="hint" disabled={game.is_solved} on.click={advice.ask_for(:hint)}>
         <Icon name={icons.lightbulb}/>"Hint"
       </button>
     </div>

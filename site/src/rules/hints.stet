@@ -57,9 +57,8 @@ pub fn hint(puzzle: Puzzle, marks: [Mark], selected: Int) -> Hint? {
     is_all_marked(puzzle.land, marks) and solves(marks.map(mark => mark == :sown), puzzle.furrows)
   }
 
-  if wrong_plots(puzzle, marks).first() is some(plot) {
-    prove furrows_through(puzzle.furrows, plot, :east_west) == Int(puzzle.land.has_soil(plot))
-    return :wrong_mark(try puzzle.furrows.find_where(furrow => furrow.plots.has(plot)))
+  if not wrong_plots(puzzle, marks).is_empty() {
+    return :wrong_mark(try furrow_with_wrong_mark(puzzle, marks))
   }
 
   var best: Hint? = none, most_found = 0
@@ -89,6 +88,20 @@ pub proof fn filling_in_leaves_fewer_blanks(before: [Mark], after: [Mark]) {
   claim after == before or blanks(after) < blanks(before)
 
   if before.size > 0 { filling_in_leaves_fewer_blanks(before[1..], after[1..]) }
+}
+
+// The position in the puzzle of the furrow to report, if any mark is wrong.
+pub fn furrow_with_wrong_mark(puzzle: Puzzle, marks: [Mark]) -> Int? {
+  require marks.size == puzzle.sowing.size
+  claim if result is some(index) {
+    any plot in puzzle.furrows[index].plots { not marks[plot].allows(puzzle.sowing[plot]) }
+  }
+
+  claim if keeps_to_soil(puzzle.land, marks) { (result is none) == fits(puzzle.sowing, marks) }
+
+  plot = try wrong_plots(puzzle, marks).first()
+  prove furrows_through(puzzle.furrows, plot, :east_west) == Int(puzzle.land.has_soil(plot))
+  puzzle.furrows.find_where(furrow => furrow.plots.has(plot))
 }
 
 pub fn wrong_plots(puzzle: Puzzle, marks: [Mark]) -> List<Int> {
