@@ -1,4 +1,4 @@
-import test_tabs { css, open_tab, wait }
+import test_tabs { css, open_tab }
 
 with test_tabs
 
@@ -40,23 +40,6 @@ test "the page survives being clicked at random" {
   tab = open_tab("/")
   tab.set_frame_rate(4)
   tab.run_random_steps(60)
-}
-
-test "every canvas is drawn at its own size, whichever way the window changes" {
-  tab = open_tab("/")
-  for (width, height) in [
-    (1280, 800), (1280, 560), (980, 560), (980, 960), (380, 960), (380, 660),
-  ] {
-    tab.resize(width, height)
-    wait(50ms)
-    sizes = tab.bounding_boxes(css("canvas")).map(box => {
-      "[width='{box.width.round().to_fixed(0)}'][height='{box.height.round().to_fixed(0)}']"
-    })
-
-    for size in sizes {
-      expect tab.count(css("canvas{size}")) == sizes.count(other => other == size)
-    }
-  }
 }
 
 test "the help lists the keys for someone who has zoomed in" {

@@ -7,7 +7,7 @@
 
 figure { margin: 0; }
 
-canvas {
+.hairpin {
   width: 100%;
   aspect-ratio: 5.2 / 2;
 }

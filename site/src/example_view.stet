@@ -1,5 +1,5 @@
 // Two small fields that show one list read from each end.
-import browser
+import ./canvas { Canvas }
 import ./draw/geometry { Area, Point }
 import ./draw/ox { draw_ox }
 import ./draw/pen { Pen }
@@ -20,21 +20,20 @@ pub view Example() {
   <div class="example">
     for start in End.all {
       <figure>
-        <canvas
+        <Canvas
+          class="hairpin"
           aria-hidden="true"
-          on.mount={
-            ResizeObserver(_ => draw_example(element, start)).observe(element)
-            element.on_contextrestored(_ => draw_example(element, start))
-          }
-        ></canvas>
+          picture={start}
+          draw={draw_example}
+          area={frame}
+        />
         <figcaption><strong>"3 1"</strong> ", from {start.letter}"</figcaption>
       </figure>
     }
   </div>
 }
 
-fn draw_example(canvas: HTMLCanvasElement, start: End) {
-  pen = Pen.fitted(canvas, frame) else return
+fn draw_example(pen: Pen, start: End) {
   draw_ridge(pen, hairpin)
   draw_marks(pen, if start == :a { hairpin } else { hairpin.reversed() }, three_then_one)
   for end in End.all {

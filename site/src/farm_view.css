@@ -32,7 +32,7 @@ h3 small {
   background: #f0c550;
 }
 
-canvas {
+.thumbnail {
   width: 100%;
   aspect-ratio: 1;
 }

@@ -1,13 +1,13 @@
 // The dialog in which a field is chosen.
-import browser
 import icons { Icon }
+import ./canvas { Canvas }
 import ./draw/field { draw_sprouted_field }
 import ./draw/harvest { Harvest, harvest_seconds }
 import ./draw/pen { Pen }
 import ./draw/scenery { draw_enclosure }
 import ./draw/signs { hedged_area }
 import ./game
-import ./rules/farm { Place, fields }
+import ./rules/farm { Crop, Place, fields }
 import ./rules/generator { Acreage }
 import ./rules/puzzle { Puzzle }
 import ./titled_dialog { TitledDialog }
@@ -50,17 +50,15 @@ view FieldCard(place: Place, on.choose) {
       on.choose()
     }
   >
-    <canvas
-      key={@label}
+    // There are too many cards to draw them all again at each step of a resize.
+    <Canvas
+      class="thumbnail"
       aria-hidden="true"
-      on.mount={
-        _ = await Window.next_frame()  // The canvas has no size until its dialog has opened.
-        loop {
-          draw_thumbnail(element, place, @puzzle, @has_sprouted)
-          _ = await element.next_contextrestored()
-        }
-      }
-    ></canvas>
+      picture={Thumbnail { puzzle: @puzzle, crop: place.crop(), has_sprouted: @has_sprouted }}
+      draw={draw_thumbnail}
+      area={hedged_area(@puzzle.land)}
+      stretches={true}
+    />
     <span>
       if @has_sprouted { <Icon name={icons.check}/> }
       {place.title()}
@@ -69,13 +67,11 @@ view FieldCard(place: Place, on.choose) {
   </button>
 }
 
-fn draw_thumbnail(canvas: HTMLCanvasElement, place: Place, puzzle: Puzzle, has_sprouted: Bool) {
-  pen = Pen.fitted(canvas, hedged_area(puzzle.land)) else return
-  sowing = puzzle.sowing.map(is_sown => is_sown and has_sprouted)
-  draw_enclosure(pen, puzzle.land)
-  draw_sprouted_field(pen, puzzle, :east_west, Harvest {
-    crop: place.crop(),
-    sowing,
-    seconds: harvest_seconds,
-  })
+data Thumbnail { puzzle: Puzzle, crop: Crop, has_sprouted: Bool }
+
+fn draw_thumbnail(pen: Pen, shown: Thumbnail) {
+  sowing = shown.puzzle.sowing.map(is_sown => is_sown and shown.has_sprouted)
+  harvest = Harvest { crop: shown.crop, sowing, seconds: harvest_seconds }
+  draw_enclosure(pen, shown.puzzle.land)
+  draw_sprouted_field(pen, shown.puzzle, :east_west, harvest)
 }

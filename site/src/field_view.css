@@ -14,7 +14,7 @@
   user-select: none;
 }
 
-#scenery {
+.scenery {
   position: absolute;
   width: 100%;
   height: 100%;

@@ -1,20 +1,39 @@
 // The field is two canvases, so that the scenery needn't be drawn again for every move.
-import browser
 import ./advice
+import ./canvas { Canvas }
 import ./draw/field { Focus, draw_ends, draw_field, draw_sprouted_field }
+import ./draw/harvest { Harvest }
 import ./draw/pen { Pen }
 import ./draw/scenery { draw_scenery }
 import ./draw/signs { number_size, sign_for, whole_scene }
 import ./game
-import ./plot_canvas { Pixels, PlotCanvas }
+import ./plot_canvas { PlotCanvas }
 import ./rules/furrows { Furrow, standing }
+import ./rules/placements { Mark }
+import ./rules/puzzle { Puzzle }
+import ./rules/runs { End }
 import ./selection
 import ./showing
 import ./sprouting
 import ./words { describe_plot, spell_list, team_name }
 
-var pixels = Pixels {}
-var wipes = 0  // A canvas comes back blank when the browser restarts its graphics.
+data FieldPicture {
+  puzzle: Puzzle,
+  marks: List<Mark>,
+  starts: List<End?>,
+  focus: Focus,
+  harvest: Harvest?,
+}
+
+fn draw_picture(pen: Pen, shown: FieldPicture) {
+  if shown.harvest is some(harvest) {
+    draw_sprouted_field(pen, shown.puzzle, shown.focus.selected.team, harvest)
+  } else {
+    draw_field(pen, shown.puzzle, shown.marks, shown.focus)
+    draw_ends(pen, shown.puzzle, shown.starts, shown.focus.selected)
+  }
+}
+
 live scene = whole_scene(game.puzzle)
 
 live focus = Focus {
@@ -25,25 +44,12 @@ live focus = Focus {
   way: showing.way,
 }
 
-task paint_scenery {
-  restart on game.puzzle, @pixels, @wipes
-
-  await next_draw()
-  pen = Pen.fitted(document.element("canvas#scenery"), @scene) else return
-  draw_scenery(pen, game.puzzle)
-}
-
-task paint_field {
-  restart on game.puzzle, game.marks, game.work.starts, @focus, sprouting.current, @pixels, @wipes
-
-  await next_draw()
-  pen = Pen.fitted(document.element("canvas#field"), @scene) else return
-  if sprouting.current is some(harvest) {
-    draw_sprouted_field(pen, game.puzzle, selection.team, harvest)
-  } else {
-    draw_field(pen, game.puzzle, game.marks, @focus)
-    draw_ends(pen, game.puzzle, game.work.starts, selection.furrow)
-  }
+live picture = FieldPicture {
+  puzzle: game.puzzle,
+  marks: game.marks,
+  starts: game.work.starts,
+  focus: @focus,
+  harvest: sprouting.current,
 }
 
 pub view FieldView() {
@@ -57,18 +63,21 @@ pub view FieldView() {
       style.--rows={@scene.height}
       style.--number={number_size(game.puzzle.land)}
     >
-      <canvas
+      <Canvas
         id="scenery"
+        class="scenery"
         aria-hidden="true"
-        on.mount={element.on_contextrestored(_ => @wipes += 1)}
-      ></canvas>
+        picture={game.puzzle}
+        draw={draw_scenery}
+        area={@scene}
+      />
       <PlotCanvas
         id="field"
         aria-label="The field"
+        picture={@picture}
+        draw={draw_picture}
         area={@scene}
         plots={game.puzzle.land.rows()}
-        on.resize={@pixels = value}
-        on.wipe={@wipes += 1}
       />
       for index, furrow in game.puzzle.furrows key index {
         <SignBoard furrow={furrow} index={index}/>

@@ -1,11 +1,11 @@
 // A canvas whose plots can be marked with a mouse, a pen or a finger.
 import browser
+import ./canvas { Canvas, Pixels }
 import ./draw/geometry { Area, Point }
 import ./game
 import ./selection
 import ./titled_dialog { repeats_dialog_press }
-
-pub data Pixels { width: F64 = 0.0, height: F64 = 0.0 }
+import ./draw/pen { Pen }
 
 // A drag that's stopped takes no more plots, but is still saved when it's let go.
 data Drag {
@@ -39,16 +39,16 @@ fn is_extra_finger(event: PointerEvent) -> Bool {
   event.touch and browser.event_of(event.handle)?.as<browser.PointerEvent>()?.is_primary == false
 }
 
-// `area` is what the canvas shows. `plots` has a row for each unit down from the origin, and gives
-// the plot that's drawn in each unit of that row. `on.resize` is sent the size in pixels.
-// `on.wipe` is called when the browser has restarted its graphics, which leaves the canvas blank.
-pub view PlotCanvas(
+// `plots` has a row for each unit down from the origin, and gives the plot that's drawn in each
+// unit of that row. The other parameters are a Canvas's.
+pub view PlotCanvas<T: Copy + Equal + Owned>(
+  picture: T,
+  draw: later nonblocking fn(Pen, T),
   area: Area,
   plots: [List<Int?>],
   is_strip: Bool = false,
   on.resize: Pixels,
-  on.wipe,
-  ...canvas,
+  ...Canvas,
 ) {
   fn point_of(event: PointerEvent) -> Point {
     area.point_at(Point(event.x, event.y), event.width, event.height)
@@ -94,13 +94,13 @@ pub view PlotCanvas(
     if is_canceled { game.drop_stroke() } else { game.end_stroke() }
   }
 
-  <canvas
+  <Canvas
     class="plots"
     role="img"
-    on.mount={
-      ResizeObserver(_ => on.resize(size_of(element))).observe(element)
-      element.on_contextrestored(_ => on.wipe())
-    }
+    picture={picture}
+    draw={draw}
+    area={area}
+    on.resize={on.resize(value)}
     on.pointerdown={press(event)}
     on.pointermove={move(event)}
     on.pointerleave={selection.hover(none)}
@@ -109,9 +109,5 @@ pub view PlotCanvas(
     on.lostpointercapture={release(event, is_canceled: true)}
     on.contextmenu.prevent={}
     ...
-  ></canvas>
-}
-
-fn size_of(canvas: HTMLCanvasElement) -> Pixels {
-  Pixels { width: F64(canvas.client_width), height: F64(canvas.client_height) }
+  />
 }

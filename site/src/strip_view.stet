@@ -1,22 +1,54 @@
-import browser
 import icons { Icon }
 import ./advice
+import ./draw/harvest { Harvest }
 import ./draw/pen { Pen }
 import ./draw/strip { Strip }
 import ./game
-import ./plot_canvas { Pixels, PlotCanvas }
+import ./plot_canvas { PlotCanvas }
+import ./rules/placements { Mark }
 import ./rules/runs { End }
+import ./rules/ways { Way }
 import ./selection
 import ./showing
 import ./sprouting
 import ./ways_view { WaysView }
 import ./words {
-  describe_furrow, describe_row, longest_furrow_description, longest_strip_heading, spell_marks, strip_heading,
+  describe_furrow, describe_row, longest_furrow_description, longest_strip_heading, spell_marks,
+  strip_heading,
 }
 
-var pixels = Pixels {}
-var wipes = 0
-live straightened = Strip(game.puzzle.land, selection.furrow, @pixels.width)
+data StripPicture {
+  strip: Strip,
+  marks: List<Mark>,
+  start: End?,
+  pointed: Int,
+  ringed: List<Int>,
+  way: Way?,
+  rows: List<(End, List<Mark>?)>?,  // While Show ways is on, these take the rulers' place.
+  harvest: Harvest?,
+}
+
+fn draw_picture(pen: Pen, shown: StripPicture) {
+  strip = shown.strip
+  if shown.harvest is some(harvest) {
+    harvest.draw_soil(pen, strip.furrow, strip.route())
+    harvest.draw_growth(pen, strip.furrow, strip.route())
+  } else {
+    strip.draw(pen, shown.marks, shown.way, shown.pointed, shown.ringed)
+  }
+
+  strip.draw_ends(pen, shown.start)
+  if shown.rows is some(rows) {
+    for (end, agreed) in rows { strip.draw_row(pen, end, agreed) }
+  } else {
+    crops = shown.harvest.map(harvest => strip.furrow.straighten(harvest.sowing))
+    strip.draw_rulers(pen, shown.start, crops)
+  }
+}
+
+// A narrow strip has larger lettering for its plots' size, so that it can still be read.
+var pixels_wide = 0.0
+live straightened = Strip(game.puzzle.land, selection.furrow, @pixels_wide)
 live marks = selection.furrow.straighten(game.marks)
 
 // This is the player's own note until the field is solved, and after that it's the truth.
@@ -26,37 +58,18 @@ live start = if game.is_solved {
   game.work.starts[selection.selected]
 }
 
+live picture = StripPicture {
+  strip: @straightened,
+  marks: @marks,
+  start: @start,
+  pointed: selection.pointed,
+  ringed: advice.ringed,
+  way: showing.way,
+  rows: if showing.is_on { some(showing.rows) } else { none },
+  harvest: sprouting.current,
+}
+
 pub view StripView() {
-  task paint {
-    restart on @straightened,
-      @marks,
-      @start,
-      selection.pointed,
-      advice.ringed,
-      showing.is_on,
-      showing.way,
-      sprouting.current,
-      @pixels,
-      @wipes
-
-    await next_draw()
-    pen = Pen.fitted(document.element("canvas#strip"), @straightened.area()) else return
-    if sprouting.current is some(harvest) {
-      harvest.draw_soil(pen, selection.furrow, @straightened.route())
-      harvest.draw_growth(pen, selection.furrow, @straightened.route())
-    } else {
-      @straightened.draw(pen, @marks, showing.way, selection.pointed, advice.ringed)
-    }
-
-    @straightened.draw_ends(pen, @start)
-    if showing.is_on {
-      for (end, agreed) in showing.rows { @straightened.draw_row(pen, end, agreed) }
-    } else {
-      crops = sprouting.current.map(harvest => selection.furrow.straighten(harvest.sowing))
-      @straightened.draw_rulers(pen, @start, crops)
-    }
-  }
-
   <section class="strip parchment {selection.team.name}">
     <header>
       <StartButton end={:a}/>
@@ -74,11 +87,12 @@ pub view StripView() {
       <PlotCanvas
         id="strip"
         aria-label="From A to B: {spell_marks(@marks)}"
+        picture={@picture}
+        draw={draw_picture}
         area={@straightened.area()}
         plots={[selection.furrow.plots.map(plot => some(plot))]}
         is_strip={true}
-        on.resize={@pixels = value}
-        on.wipe={@wipes += 1}
+        on.resize={@pixels_wide = value.width}
       />
       if showing.is_on {
         for (end, agreed) in showing.rows key end {

@@ -5,8 +5,10 @@ import test_tabs { BoundingBox }
 pub const pressed_things = "#field, #strip, button:not(.advice *)"
 
 pub fn is_on_screen(box: BoundingBox, width: Int, height: Int) -> Bool {
-  box.x >= 0.0 and box.x + box.width <= F64(width)
-    and box.y >= 0.0 and box.y + box.height <= F64(height)
+  box.x >= 0.0
+    and box.x + box.width <= F64(width)
+    and box.y >= 0.0
+    and box.y + box.height <= F64(height)
 }
 
 // A button shrinks about its middle while it's pressed, so that's what is compared.
