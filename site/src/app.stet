@@ -4,7 +4,7 @@ import ./field_view { FieldView }
 import ./help_view { HelpDialog }
 import ./keys
 import ./panel { Panel }
-import ./plot_canvas { call_off_for_pinch }
+import ./pinch { call_off_for_pinch }
 import ./strip_view { StripView }
 
 type Popup = farm | help

@@ -91,7 +91,6 @@ pub view StripView() {
         draw={draw_picture}
         area={@straightened.area()}
         plots={[selection.furrow.plots.map(plot => some(plot))]}
-        is_strip={true}
         on.resize={@pixels_wide = value.width}
       />
       if showing.is_on {

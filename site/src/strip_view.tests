@@ -1,6 +1,6 @@
 import test_tabs { css, open_tab }
 import ./keys
-import ./playing/frames { strip_pixel }
+import ./playing/frames { field_pixel, strip_pixel }
 import ./playing/gestures { drag_along_strip, drag_over, point_at_plot, point_in_strip, press_all }
 import ./playing/opening { open_field }
 import ./playing/pixels { drawn_field, drawn_rulers, drawn_sprigs, drawn_strip }
@@ -95,6 +95,25 @@ test "whatever is pressed, a drag in the strip takes its own furrow's plots unti
   point_in_strip(tab, 7)
   tab.pointer_up()
   expect drawn_field(tab) == expected.join(" ")
+}
+
+test "a drag that wanders from the strip into the field, or back, takes none of the other's plots" {
+  tab = open_tab("/")
+  point_in_strip(tab, 0)
+  tab.pointer_down()
+  tab.press("t")
+  point_at_plot(tab, 3, 3)
+  tab.pointer_up()
+  expect drawn_field(tab) == "#... .... .... ...."
+
+  drag_along_strip(tab, 1, 2)
+  point_at_plot(tab, 1, 3)
+  tab.pointer_down()
+  (field, strip) = (tab.bounding_box(css("#field")), tab.bounding_box(css("#strip")))
+  below = field.x + field_pixel(tab, 1, 3).x - strip.x
+  tab.point_at(css("#strip"), below, strip_pixel(tab, 0).y)
+  tab.pointer_up()
+  expect drawn_field(tab) == "#... #... #... .#.."
 }
 
 test "a drag in the field goes on, whichever furrow is selected" {
