@@ -1,4 +1,5 @@
 @import "stet/look";
+@import "./report.css";
 
 @palette { color: #4d6b23 }
 
@@ -15,7 +16,6 @@
 .north_south { --team: #2a6496; }
 
 .page {
-  position: relative;
   display: grid;
   grid-template: "panel field" minmax(0, 1fr) "panel strip" auto / 19rem minmax(0, 1fr);
   gap: 0.75rem 1rem;
@@ -36,7 +36,7 @@
 /* Words that change lie over the longest that they can be, which is there even while it's unseen.
    Otherwise the page would change its length, and move things from under the player's finger. */
 :where(.keeps-room) { display: grid; align-items: center; }
-.keeps-room > *, .keeps-room::before { grid-area: 1 / 1; }
+:where(.keeps-room) > *, :where(.keeps-room)::before { grid-area: 1 / 1; }
 .keeps-room[data-longest]::before { content: attr(data-longest); visibility: hidden; }
 .unseen { visibility: hidden; }
 

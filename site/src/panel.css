@@ -84,8 +84,6 @@ h1 {
   background: #dff0d2;
 }
 
-.advice.mistake { background: #fadccf; }
-
 /* A smaller title leaves the shortest side panel room for the report of a wrong mark. */
 @media (max-height: 36rem) {
   h1 { font-size: 2rem; }
@@ -126,52 +124,4 @@ h1 {
   .controls > * { flex: 1 1 100%; }
   .controls > .segmented { flex-basis: auto; }
   .segmented > button { flex-basis: auto; gap: 0.2rem; padding-inline: 0.25rem; font-size: 0.8rem; }
-}
-
-/* On both, the buttons may be at the very foot of the screen, so a wrong mark is reported above the
-   strip, where only words are covered. Its button hangs between the strip's two start buttons. */
-@media (max-width: 52rem), (max-height: 34rem) {
-  .report {
-    position: absolute;
-    z-index: 1;
-    grid-area: strip / strip / controls;
-    inset: -0.4rem 0 0;
-    container-type: inline-size;
-    pointer-events: none;
-  }
-
-  .advice.mistake {
-    position: sticky;
-    top: 0;
-    align-content: center;
-    min-height: 2.25rem;
-    padding: 0 0.4rem;
-    box-shadow: 0 0 0 1px #b5432a;
-    font-size: 0.8125rem;
-    line-height: 1.2;
-    text-align: center;
-    pointer-events: auto;
-  }
-
-  .mistake button {
-    position: absolute;
-    top: calc(100% + 0.25rem);
-    left: 50cqw;
-    translate: -50%;
-    width: clamp(5.25rem, 100cqw - 15.5rem, 10rem);
-    padding: 0 0.2rem;
-    background: inherit;
-    box-shadow: inherit;
-    font-size: inherit;
-    white-space: normal;
-  }
-
-  /* It stays on the screen as the page scrolls, but passes behind the buttons that ask for it. */
-  .moves { z-index: 2; }
-}
-
-/* A short, wide screen has no room to spare there, so the report lies over the title instead. */
-@media (max-height: 34rem) and (min-width: 40rem) {
-  .report { grid-row-start: masthead; top: 0; }
-  .advice.mistake { min-height: 3rem; margin-right: 6rem; }
 }

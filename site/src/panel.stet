@@ -121,17 +121,20 @@ view Guidance() {
       </div>
     } else if advice.current is some(given) {
       if given.is_about_mistake {
-        <div class="report">
-          <div class="advice mistake">
-            <p>{given.text}</p>
-            <button class="small" on.click={advice.rub_out_mistakes()}>
-              "Rub out wrong marks"
-            </button>
-          </div>
-        </div>
+        <Report text={given.text}/>
       } else {
         <div class="advice"><p>{given.text}</p></div>
       }
     }
+  </div>
+}
+
+// report.css places this, since on a small screen it lies over other parts of the page.
+view Report(text: Str) {
+  <div class="report">
+    <div class="advice mistake">
+      <p>{text}</p>
+      <button class="small" on.click={advice.rub_out_mistakes()}>"Rub out wrong marks"</button>
+    </div>
   </div>
 }

@@ -30,14 +30,8 @@ h3 { color: var(--team); }
   border-color: var(--team);
 }
 
-/* On a small screen, the report of a wrong mark has its button where the heading is. */
-@media (max-width: 52rem), (max-height: 34rem) {
-  :global(.page:has(.mistake)) hgroup { visibility: hidden; }
-}
-
-/* The margin is kept for that report's words. */
 @media (max-width: 52rem) {
-  .strip { gap: 0.1rem; margin-top: 1.5rem; padding-block: 0.4rem; }
+  .strip { gap: 0.1rem; padding-block: 0.4rem; }
 }
 
 @media (max-width: 34rem) {
@@ -48,7 +42,7 @@ h3 { color: var(--team); }
 }
 
 @media (max-height: 34rem) and (min-width: 40rem) {
-  .strip { gap: 0.1rem; margin-top: 0; padding-block: 0.3rem; }
+  .strip { gap: 0.1rem; padding-block: 0.3rem; }
   header { justify-content: space-between; gap: 0.25rem; }
   h3 { display: none; }
   hgroup p { line-height: 1.2; }
