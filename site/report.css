@@ -1,12 +1,12 @@
 /* The report of a wrong mark, which is the view Report in src/panel.stet. In the wide layout it
-   stands in the side panel, like other advice. */
+   stands in the side panel, like other advice. layouts.css names the layouts. */
 .advice.mistake { background: #fadccf; }
 
 /* A small screen places the report in the page's grid, though it's written inside the controls. An
    absolute box can only take an area of a grid that's positioned. */
 .page { position: relative; }
 
-/* Upright and sideways. The buttons that ask for the report may be at the very foot of the screen,
+/* UPRIGHT and SIDEWAYS: the buttons that ask for the report may be at the very foot of the screen,
    so it goes above the strip, where it covers only words. */
 @media (max-width: 52rem), (max-height: 34rem) {
   .report {
@@ -56,7 +56,7 @@
   .moves { z-index: 2; }
 }
 
-/* Sideways. There's no room for that margin, so the words lie over the title instead. */
+/* SIDEWAYS: there's no room for that margin, so the words lie over the title instead. */
 @media (max-height: 34rem) and (min-width: 40rem) {
   .strip { margin-top: 0; }
 

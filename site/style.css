@@ -1,4 +1,5 @@
 @import "stet/look";
+@import "./layouts.css";
 @import "./report.css";
 
 @palette { color: #4d6b23 }
@@ -16,18 +17,11 @@
 .north_south { --team: #2a6496; }
 
 .page {
-  display: grid;
-  grid-template: "panel field" minmax(0, 1fr) "panel strip" auto / 19rem minmax(0, 1fr);
-  gap: 0.75rem 1rem;
-  height: 100dvh;
-  min-height: 34rem;
-  padding: 1rem;
   color: var(--ink);
   background: radial-gradient(ellipse at 62% 35%, #bcd27f, #8fb25c 60%, #739a4c);
 }
 
 .parchment {
-  padding: 1rem;
   border-radius: 16px;
   background: var(--parchment);
   box-shadow: 0 0 0 1px var(--parchment-edge), 0 6px 18px #2c401a40;
@@ -64,34 +58,4 @@ dialog.titled header {
   display: flex;
   align-items: center;
   justify-content: space-between;
-}
-
-@media (max-width: 52rem) {
-  .page {
-    grid-template: "masthead" auto "field" clamp(18rem, 48dvh, 92vw) "strip" auto "controls" 1fr / minmax(0, 1fr);
-    gap: 0.5rem;
-    height: auto;
-    min-height: 100dvh;
-    padding: 0.5rem;
-  }
-
-  .parchment { padding: 0.6rem; }
-}
-
-/* A short, wide screen has no room below the field, so everything else goes beside it. */
-@media (max-height: 34rem) and (min-width: 40rem) {
-  .page {
-    grid-template:
-      "field masthead" auto
-      "field strip" auto
-      "field controls" minmax(5rem, 1fr)
-      / minmax(0, 4fr) minmax(0, 5fr);
-    gap: 0.3rem 0.5rem;
-    height: 100dvh;
-    min-height: 20rem;
-    padding: 0.3rem;
-  }
-
-  .parchment { padding: 0.3rem 0.6rem; font-size: 0.875rem; }
-  .parchment button { min-height: 2.1rem; }
 }

@@ -1,5 +1,4 @@
 .pasture {
-  grid-area: field;
   display: grid;
   place-content: center;
   container-type: size;
