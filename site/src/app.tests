@@ -1,10 +1,29 @@
 import test_tabs { css, open_tab }
+import ./playing/gestures { drag_along_strip, point_in_strip }
+import ./playing/pixels { drawn_strip }
+import ./playing/reading { selected_sign }
 
 with test_tabs
 
 test "each furrow of the first field has its list on a sign" {
   tab = open_tab("/")
   expect tab.texts(css(".sign")) == ["4 1 1", "4 1", "5 1", "1 2 2"]
+}
+
+test "the README's first furrow goes as it says" {
+  tab = open_tab("/")
+  expect selected_sign(tab) == "4 1 1"
+  for plot in [1, 3, 6, 8] { drag_along_strip(tab, plot - 1, plot - 1) }
+  expect drawn_strip(tab) == "#.#..#.#"
+  point_in_strip(tab, 3)
+  tab.right_click(css("#strip"))
+  expect drawn_strip(tab) == "#.#x.#.#"
+  drag_along_strip(tab, 4, 7)
+  expect drawn_strip(tab) == "#.#x####" and tab.texts(css(".sign.matched")) == ["4 1 1"]
+
+  // Plots 6, 3 and 4 follow one another in the 1 2 2.
+  tab.click("North–south furrow: 1 2 2, open")
+  expect drawn_strip(tab) == "..##x#.."
 }
 
 test "the help lists the keys, which do nothing while it's open" {

@@ -34,6 +34,14 @@ test "play goes on when what's saved can't be read, or nothing more can be saved
   expect drawn_field(tab) == "#.#. .... .... ...."
 }
 
+test "what can't be read is kept aside by the next save" {
+  tab = open_tab("/")
+  tab.store(:local, "diary", "turnips")
+  tab.reload()
+  tab.press("s")
+  expect tab.stored(:local, "diary.unread") == "turnips"
+}
+
 test "a whole stroke is one step to undo and redo" {
   tab = open_tab("/")
   expect tab.is_disabled("Undo")
