@@ -6,8 +6,8 @@ import ./draw/pen { Pen }
 pub data Pixels { width: F64, height: F64 }
 
 // Keeps a picture drawn, with `area` centered in the canvas. `picture` has to hold all that `draw`
-// reads, since no other change of state has it drawn again. A canvas that `stretches` isn't drawn
-// again for a change of size, and `on.resize` is sent each size that any other has.
+// reads, since no other change of state has it drawn again. `on.resize` is sent each size that it's
+// drawn for. A canvas that `stretches` is measured just once, so a resize doesn't draw it again.
 pub view Canvas<T: Copy + Equal + Owned>(
   picture: T,
   draw: later nonblocking fn(Pen, T),

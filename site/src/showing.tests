@@ -1,7 +1,9 @@
 import test_tabs { BrowserTab, css, open_tab, wait }
 import ./draw/geometry { Point }
 import ./playing/frames { field_frame, shown_furrow, shown_puzzle, strip_frame }
-import ./playing/gestures { drag_along_strip, drag_over, point_at_plot, press_all, solve_kitchen_plot }
+import ./playing/gestures {
+  drag_along_strip, drag_over, point_at_plot, press_all, solve_kitchen_plot,
+}
 import ./playing/opening { open_field, visit_field }
 import ./playing/pixels { drawn_field, drawn_rulers, drawn_strip, hex_at, ruler_levels }
 import ./playing/reading { caption }
